@@ -1,0 +1,18 @@
+# Notes
+
+## Open questions
+- Does the arc that stops at the tree count as its child's "something to find"? We say no: that
+  child also has an arc that ends at a lost thing.
+- How alike is "the same way"? We say that arcs from one hollow leave equally steeply, and within
+  18 degrees of the way that the hollow leans. Only their speed is free.
+
+## Rules that must always hold
+1. Every arc is a bounce that I can believe: it starts in its child's hollow, leaves the way that
+   the hollow leans, is no faster than hail could rebound, and comes down on where it ends.
+2. No arc goes through a fence, a roof or anything else that it crosses.
+3. Exactly one arc stops short, at a tree that it would have cleared back then. Every other arc
+   ends at a lost thing.
+4. Every child has a hollow of their own, and something to find.
+5. I can read the map: nothing hides an arc or a lost thing, and no label covers another, or an arc.
+6. Every exit is a real gap in the fence, and every year fits the children's ages.
+7. The same seed always gives the same card.
