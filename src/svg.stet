@@ -1,0 +1,64 @@
+// The few SVG shapes that the card is drawn with, in a safety card's flat colors and dark outlines.
+import markup
+
+pub const ink = "#1d2b3a"
+pub const white = "#ffffff"
+
+// A position on the card, in pixels, with y running down.
+pub data Pixel { x: F64, y: F64 }
+
+pub fn xy(x: F64, y: F64) -> Pixel { Pixel { x, y } }
+
+pub fn Pixel.plus(self, x: F64, y: F64) -> Pixel { xy(@x + x, @y + y) }
+
+pub Pixel is Shown {
+  fn text(self) -> Text { "{number(@x)} {number(@y)}" }
+}
+
+fn number(value: F64) -> Text { "{(value * 100.0).round() / 100.0}" }
+
+pub data Paint { fill: Text, stroke: Text, width: F64 }
+
+pub fn flat(fill: Str) -> Paint { Paint { fill, stroke: "none", width: 0.0 } }
+
+pub fn outlined(fill: Str, width: F64 = 1.5) -> Paint { Paint { fill, stroke: ink, width } }
+
+pub fn pen(stroke: Str, width: F64 = 1.5) -> Paint { Paint { fill: "none", stroke, width } }
+
+pub fn path(outline: Str, paint: Paint) -> Html {
+  Paint { fill, stroke, width } = paint
+  "<path d='{outline}' fill='{fill}' stroke='{stroke}' stroke-width='{number(width)}'/>\n"
+}
+
+pub fn rect(corner: Pixel, width: F64, height: F64, paint: Paint, radius: F64 = 0.0) -> Html {
+  """
+    <rect x='{number(corner.x)}' y='{number(corner.y)}' width='{number(width)}'
+     height='{number(height)}' rx='{number(radius)}'
+     fill='{paint.fill}' stroke='{paint.stroke}' stroke-width='{number(paint.width)}'/>
+    """
+}
+
+pub type Anchor = start | middle | end
+pub data Font { size: Int, color: Text = ink, is_bold: Bool = false, anchor: Anchor = :start }
+
+pub fn text(at: Pixel, words: Str, font: Font) -> Html {
+  weight = if font.is_bold { 700 } else { 400 }
+  """
+    <text x='{number(at.x)}' y='{number(at.y)}' font-size='{font.size}' font-weight='{weight}'
+     fill='{font.color}' text-anchor='{font.anchor.name}'>{words}</text>
+    """
+}
+
+pub fn document(width: Int, height: Int, title: Str, parts: [Html]) -> Text {
+  page: Html = """
+    <svg xmlns='http://www.w3.org/2000/svg' viewBox='0 0 {width} {height}'
+     font-family='Helvetica, Arial, Liberation Sans, sans-serif'
+     stroke-linecap='round' stroke-linejoin='round'>
+    <title>{title}</title>
+    {parts}</svg>
+    """
+  page.xml() + "\n"
+}
+
+expect "{xy(1.0 / 3.0, -2.0)}" == "0.33 -2"
+expect text(xy(0.0, 0.0), "Jo & <Al>", Font { size: 9 }).text().contains(">Jo &amp; &lt;Al&gt;<")
