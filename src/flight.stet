@@ -1,0 +1,115 @@
+// The flight of a hailstone, or of a sandal: a parabola, with no drag.
+import ./space { Block, Point, at }
+
+// Every flight is divided into this many equal ticks, in each of which it goes a few millimeters.
+pub const ticks = 6400
+pub type Tick = Int where 0 <= it <= ticks
+
+const span_ticks = 100
+const spans = ticks / span_ticks
+
+const gravity = 981  // cm/s²
+
+// A 2 cm hailstone falls at about 20 m/s, and a slack mat gives back at most 70% of that.
+const fastest_rebound = 1400  // cm/s
+
+// `rise` is how far the middle of the flight is above the straight line between its ends.
+pub data Arc { from: Point, to: Point, rise: Size }
+
+// Returns the arc that leaves `from` with this slope, in percent, and reaches `to`, if there is
+// one.
+pub fn launch(from: Point, to: Point, slope: Int) -> Arc? {
+  climb = from.ground_distance(to) * slope / 100
+  Arc { from, to, rise: try Size.of((climb - (to.z - from.z)) / 4) }
+}
+
+// How far the stone would climb during its flight if there were no gravity.
+fn Arc.climb(self) -> Int { @to.z - @from.z + 4 * @rise }
+
+// Whether hail could rebound this fast, and is falling at 45 degrees or more when it lands.
+pub fn Arc.is_believable(self) -> Bool {
+  reach = @from.ground_distance(@to)
+  fall = 8 * @rise - @climb()
+
+  // The square of the flight's time is 8 * rise / gravity.
+  is_slow_enough = gravity * (reach.pow(2) + @climb().pow(2)) <= 8 * @rise * fastest_rebound.pow(2)
+  0 < reach <= fall and is_slow_enough
+}
+
+// These three are exact: x and y are multiplied by `ticks`, and z by its square.
+fn Arc.scaled_x(self, tick: Tick) -> Int { @from.x * ticks + (@to.x - @from.x) * tick }
+
+fn Arc.scaled_y(self, tick: Tick) -> Int { @from.y * ticks + (@to.y - @from.y) * tick }
+
+fn Arc.scaled_z(self, tick: Tick) -> Int {
+  (@from.z * ticks + (@to.z - @from.z) * tick) * ticks + 4 * @rise * tick * (ticks - tick)
+}
+
+pub fn Arc.position(self, tick: Tick) -> Point {
+  claim if tick == 0 { result == @from }
+  claim if tick == ticks { result == @to }
+
+  at(@scaled_x(tick) / ticks, @scaled_y(tick) / ticks, @scaled_z(tick) / (ticks * ticks))
+}
+
+// Whether the stone is over the block's ground, and below its top.
+spec fn is_inside(arc: Arc, tick: Tick, block: Block) -> Bool {
+  block.left * ticks <= arc.scaled_x(tick) <= block.right * ticks
+    and block.far * ticks <= arc.scaled_y(tick) <= block.near * ticks
+    and arc.scaled_z(tick) < block.top * ticks * ticks
+}
+
+pub spec fn never_hits(arc: Arc, block: Block) -> Bool {
+  every tick in 0..=ticks { not is_inside(arc, tick, block) }
+}
+
+// Whether both ends of one span of the flight are past the same face of the block. An arc never
+// sags, so the rest of the span is past that face too.
+fn Arc.span_misses(self, span: Int, block: Block) -> Bool {
+  require 0 <= span < spans
+
+  (first, last) = (span * span_ticks, (span + 1) * span_ticks)
+  max(@scaled_x(first), @scaled_x(last)) < block.left * ticks
+    or min(@scaled_x(first), @scaled_x(last)) > block.right * ticks
+    or max(@scaled_y(first), @scaled_y(last)) < block.far * ticks
+    or min(@scaled_y(first), @scaled_y(last)) > block.near * ticks
+    or min(@scaled_z(first), @scaled_z(last)) >= block.top * ticks * ticks
+}
+
+// This may refuse a very near miss, but it can't overlook even the thinnest fence.
+pub fn Arc.clears(self, block: Block) -> Bool {
+  claim if result { never_hits(self, block) }
+
+  for span in 0..spans {
+    invariant every done in 0..span { @span_misses(done, block) }
+
+    if not @span_misses(span, block) { return false }
+  }
+
+  prove every tick in 0..=ticks { not is_inside(self, tick, block) } by {
+    span_covers(self, min(tick / span_ticks, spans - 1), tick, block)
+  }
+
+  true
+}
+
+proof fn span_covers(arc: Arc, span: Int, tick: Tick, block: Block) {
+  require 0 <= span < spans and span * span_ticks <= tick <= (span + 1) * span_ticks
+  claim if arc.span_misses(span, block) { not is_inside(arc, tick, block) }
+
+  never_sags(arc, span * span_ticks, tick, (span + 1) * span_ticks)
+}
+
+proof fn never_sags(arc: Arc, first: Tick, tick: Tick, last: Tick) {
+  require first <= tick <= last
+  claim arc.scaled_z(tick) >= min(arc.scaled_z(first), arc.scaled_z(last))
+
+  // The average slope between two ticks only falls as they get later.
+  spec early_slope = arc.climb() * ticks - 4 * arc.rise * (first + tick)
+  spec late_slope = arc.climb() * ticks - 4 * arc.rise * (tick + last)
+  prove arc.scaled_z(tick) - arc.scaled_z(first) == (tick - first) * early_slope
+  prove arc.scaled_z(last) - arc.scaled_z(tick) == (last - tick) * late_slope
+  prove early_slope >= late_slope
+  prove if early_slope >= 0 { (tick - first) * early_slope >= 0 }
+  prove if late_slope <= 0 { (last - tick) * late_slope <= 0 }
+}

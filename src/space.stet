@@ -1,0 +1,50 @@
+// Places in the garden, in centimeters. x runs along the backs of the houses, y runs away from them
+// down the garden, and z is up.
+
+pub data Point { x: Int, y: Int, z: Int }
+
+pub fn at(x: Int, y: Int, z: Int = 0) -> Point { Point { x, y, z } }
+
+pub fn Point.plus(self, x: Int, y: Int, z: Int = 0) -> Point { at(@x + x, @y + y, @z + z) }
+
+pub fn Point.distance(self, other: Point) -> Int {
+  ((other.x - @x).pow(2) + (other.y - @y).pow(2) + (other.z - @z).pow(2)).isqrt()
+}
+
+pub fn Point.ground_distance(self, other: Point) -> Int { @distance(at(other.x, other.y, @z)) }
+
+// Returns the direction to `other` along the ground, in degrees from the x axis toward the y axis.
+pub fn Point.bearing(self, other: Point) -> F64 {
+  F64(other.y - @y).atan2(F64(other.x - @x)).to_degrees()
+}
+
+// Returns the shorter turn from one bearing to another, from -180 to 180 degrees.
+pub fn turn(from: F64, to: F64) -> F64 { to - from - 360.0 * ((to - from) / 360.0).round() }
+
+// The room that something takes up, from the ground to its top. `far` is the side with the least y.
+pub data Block { left: Int, right: Int, far: Int, near: Int, top: Int }
+
+pub fn Block.around(center: Point, width: Int, depth: Int, top: Int) -> Block {
+  corner = center.plus(-width / 2, -depth / 2)
+  Block { left: corner.x, right: corner.x + width, far: corner.y, near: corner.y + depth, top }
+}
+
+pub fn Block.center(self, z: Int = 0) -> Point { at((@left + @right) / 2, (@far + @near) / 2, z) }
+
+pub fn Block.widened(self, by: Int) -> Block {
+  Block { left: @left - by, right: @right + by, far: @far - by, near: @near + by, top: @top }
+}
+
+// Blocks that only touch don't overlap.
+pub fn Block.overlaps(self, other: Block) -> Bool {
+  @left < other.right and other.left < @right and @far < other.near and other.far < @near
+}
+
+expect at(0, 0, 0).distance(at(2, 3, 6)) == 7 and at(0, 0, 0).ground_distance(at(3, 4, 9)) == 5
+expect turn(170.0, -170.0) == 20.0 and turn(10.0, -10.0) == -20.0
+
+test "blocks overlap only if they share ground" {
+  shed = Block.around(at(0, 0), 200, 100, 200)
+  expect shed.overlaps(Block.around(at(199, 99), 200, 100, 10))
+  expect not shed.overlaps(Block.around(each(at(200, 0), at(0, -100)), 200, 100, 10))
+}
