@@ -1,0 +1,77 @@
+// Who lived here, and what they lost.
+import random { Rng }
+import ./dice
+
+// A belonging is lost between the two ages. One remark is printed under the parent who holds it.
+pub table Belonging | label: Str      | youngest: Int | oldest: Int | remark: Str                       | other_remark: Str {
+  sandal            | "Sandal"        | 6             | 8           | "You kept the other one."         | "It will not fit anyone."
+  retainer          | "Retainer"      | 11            | 14          | "It was not at school after all." | "The teeth turned out fine."
+  astronaut         | "Toy astronaut" | 6             | 10          | "He has remained at his post."    | "Welcome him back."
+  glasses           | "Glasses"       | 8             | 13          | "Clean them on your shirt."       | "Do not try them on."
+  recorder          | "Recorder"      | 7             | 10          | "You did ask for quiet."          | "This may not have been an accident."
+  rabbit            | "Toy rabbit"    | 6             | 7           | "Support the head."               | "The replacement fooled no one."
+  key               | "House key"     | 11            | 15          | "It still fits."                  | "Do not change the locks."
+  mitten            | "Mitten"        | 6             | 9           | "Hands were this size."           | "Your handwriting is inside."
+  dinosaur          | "Dinosaur"      | 6             | 9           | "You used to know which kind."    | "Presumed extinct."
+  watch             | "Watch"         | 9             | 14          | "There is no need to set it."     | "It is still four o’clock."
+  radio             | "Walkie-talkie" | 7             | 12          | "They may be out of range."       | "Press to talk. Release to listen."
+  boot              | "Rain boot"     | 6             | 8           | "Bought with room to grow."       | "Empty before holding."
+  cap               | "Cap"           | 8             | 14          | "Do not adjust the strap."        | "Worn daily for one summer."
+  car               | "Toy car"       | 6             | 9           | "They have a real one now."       | "Check that the wheels still turn."
+  medal             | "Medal"         | 8             | 13          | "Third place. You were there."    | "You may still be proud."
+  sock              | "Sock"          | 6             | 15          | "The dryer was not to blame."     | "Fold it anyway."
+}
+
+const names: List<Text> = [
+  "Ada", "Ben", "Cleo", "Dev", "Edie", "Finn", "Gus", "Hana", "Ivo", "June", "Kit", "Lena", "Milo",
+  "Nell", "Omar", "Pia", "Rosa", "Sam", "Theo", "Uma", "Vera", "Wes", "Yuki", "Zoe",
+]
+
+const streets: List<Text> = [
+  "Alder Court", "Larch Avenue", "Linden Road", "Orchard Way", "Plover Lane", "Quarry Street",
+  "Reservoir Road", "Swift Crescent",
+]
+
+pub data Child { name: Text, born: Int }
+
+// `child` is a position in the family's children.
+pub data Loss { child: Size, belonging: Belonging, year: Int }
+
+pub data Family {
+  address: Text,
+  children: List<Child>,  // eldest first
+  losses: List<Loss>,     // what the hail leads to
+  still_missing: Loss,    // what went over the tree
+}
+
+pub fn Family.first_bounce(self) -> Int { @children[0].born + 6 }
+
+pub fn Family.last_bounce(self) -> Int { @children[@children.size - 1].born + 15 }
+
+// A card has room for this many lost things, counting the one that's still missing.
+pub const most_losses = 6
+
+pub fn imagine(edit rng: Rng) -> Family {
+  count = dice.pick(edit rng, [2, 3, 3, 3, 4])
+  var children = List<Child>(), born = rng.between(1986, 1994)
+  for name in dice.shuffled(edit rng, names)[..count] {
+    children.push(Child { name, born })
+    born += rng.between(2, 3)
+  }
+
+  // Everyone loses one thing, and at least two of them lose a second. The last is never found.
+  everyone = List.filled_by(count, child => Size(child))
+  second_losses = rng.between(2, min(count, most_losses - count))
+  owners = everyone + dice.shuffled(edit rng, everyone)[..second_losses]
+  belongings = dice.shuffled(edit rng, Belonging.all)
+  var losses = List<Loss>()
+  for index, child in owners {
+    belonging = belongings[index]
+    age = rng.between(belonging.youngest, belonging.oldest)
+    losses.push(Loss { child, belonging, year: children[child].born + age })
+  }
+
+  still_missing = losses.pop() else panic("every child lost something")
+  address = "{rng.between(2, 98)} {dice.pick(edit rng, streets)}"
+  Family { address, children, losses, still_missing }
+}
