@@ -11,6 +11,13 @@ pub fn xy(x: F64, y: F64) -> Pixel { Pixel { x, y } }
 
 pub fn Pixel.plus(self, x: F64, y: F64) -> Pixel { xy(@x + x, @y + y) }
 
+pub fn Pixel.distance(self, other: Pixel) -> F64 { (other.x - @x).hypot(other.y - @y) }
+
+// Moves in a direction that's given in degrees, clockwise from the right.
+pub fn Pixel.toward(self, degrees: F64, distance: F64) -> Pixel {
+  @plus(distance * degrees.to_radians().cos(), distance * degrees.to_radians().sin())
+}
+
 pub Pixel is Shown {
   fn text(self) -> Text { "{number(@x)} {number(@y)}" }
 }
@@ -35,6 +42,44 @@ pub fn rect(corner: Pixel, width: F64, height: F64, paint: Paint, radius: F64 = 
     <rect x='{number(corner.x)}' y='{number(corner.y)}' width='{number(width)}'
      height='{number(height)}' rx='{number(radius)}'
      fill='{paint.fill}' stroke='{paint.stroke}' stroke-width='{number(paint.width)}'/>
+    """
+}
+
+fn through(points: [Pixel]) -> Text { "M" + points.map(point => "{point}").join("L") }
+
+pub fn line(points: [Pixel], paint: Paint) -> Html { path(through(points), paint) }
+
+pub fn polygon(points: [Pixel], paint: Paint) -> Html { path(through(points) + "Z", paint) }
+
+pub fn circle(center: Pixel, radius: F64, paint: Paint) -> Html {
+  """
+    <circle cx='{number(center.x)}' cy='{number(center.y)}' r='{number(radius)}'
+     fill='{paint.fill}' stroke='{paint.stroke}' stroke-width='{number(paint.width)}'/>
+    """
+}
+
+// A leafy outline, which bulges between each point and the next. The points go clockwise.
+pub fn scalloped(points: [Pixel], paint: Paint) -> Html {
+  var outline = "M{points[0]}"
+  for index, point in points {
+    next = points[(index + 1) % points.size]
+    radius = number(0.62 * point.distance(next))
+    outline += "A{radius} {radius} 0 0 1 {next}"
+  }
+
+  path(outline + "Z", paint)
+}
+
+pub fn ring(center: Pixel, radius: F64, count: Size) -> List<Pixel> {
+  List.filled_by(count, index => center.toward(360.0 * F64(index) / F64(count), radius))
+}
+
+// Cuts off whatever falls outside a rectangle.
+pub fn window(corner: Pixel, width: F64, height: F64, parts: [Html]) -> Html {
+  """
+    <svg x='{number(corner.x)}' y='{number(corner.y)}' width='{number(width)}'
+     height='{number(height)}' viewBox='{corner.text()} {number(width)} {number(height)}'>
+    {parts}</svg>
     """
 }
 

@@ -1,0 +1,48 @@
+// Draws the three gardens, from the sky forward.
+import markup
+import ./fixtures
+import ./garden { Exit, Garden, yard_depth, yard_width }
+import ./solids { face, level }
+import ./space { Block }
+import ./svg { flat, outlined }
+import ./view
+
+pub const exit_green = "#0c8a4a"
+
+pub fn draw(yard: Garden) -> Html {
+  var parts = ground() + yard.exits.map(floor_arrow)
+  for index in view.back_to_front(
+    yard.fixtures.map(fixture => fixture.block) + [yard.tree.block()]
+  ) {
+    parts.push(match yard.fixtures.get(index) {
+      some(fixture) => fixtures.draw(fixture)
+      none => fixtures.tree(yard.tree)
+    })
+  }
+
+  svg.window(view.corner, view.width, view.height, parts)
+}
+
+fn ground() -> List<Html> {
+  lawns = Block {
+    left: -3 * yard_width,
+    right: 4 * yard_width,
+    far: -480,
+    near: yard_depth,
+    top: 0,
+  }
+
+  [
+    svg.rect(view.corner, view.width, view.height, flat("#b4c5d3")),
+    level(lawns, 0, flat("#e0ebcf")),
+    level(Block { ..lawns, left: 0, right: yard_width }, 0, flat("#c8e0a8")),
+    level(Block { ..lawns, far: yard_depth, near: 3 * yard_depth }, 0, flat("#e6e4de")),
+    level(Block { ..lawns, near: 110 }, 0, flat("#e6e4de")),
+  ]
+}
+
+// The green arrow that's painted on the ground, through a gap.
+fn floor_arrow(exit: Exit) -> Html {
+  outline = [(-150, -24), (95, -24), (95, -62), (185, 0), (95, 62), (95, 24), (-150, 24)]
+  face(outline.map(((out, aside)) => exit.beyond(out, aside)), flat(exit_green))
+}

@@ -1,0 +1,42 @@
+// How the map sees the garden: from above the lane, a little to the right, with no perspective.
+import ./space { Block, Point }
+import ./svg { Pixel, xy }
+
+pub const corner = xy(30.0, 142.0)
+pub const width = 1140.0
+pub const height = 790.0
+
+// About how many pixels a centimeter takes, across a ball such as the tree's crown.
+pub const scale = 0.45
+
+pub fn project(point: Point) -> Pixel {
+  (x, y, z) = (F64(point.x), F64(point.y), F64(point.z))
+  xy(505.0 + 0.40 * x - 0.20 * y, 455.0 + 0.07 * x + 0.24 * y - 0.38 * z)
+}
+
+fn is_behind(block: Block, other: Block) -> Bool {
+  (block.right <= other.left and block.far < other.near)
+    or (block.near <= other.far and block.left < other.right)
+}
+
+// Returns the positions of blocks that don't overlap, in an order that paints the nearer ones last.
+pub fn back_to_front(blocks: [Block]) -> List<Int> {
+  var waiting = List.filled_by(blocks.size, index => Int(index)), order = List<Int>()
+  while not waiting.is_empty() {
+    next =
+      waiting.find_where(one => not waiting.any(other => is_behind(blocks[other], blocks[one])))
+    order.push(waiting.remove(next else panic("separate blocks can't hide each other in a ring")))
+  }
+
+  order
+}
+
+test "a long fence is painted after what's behind it, wherever its middle is" {
+  fence = Block.around(space.at(0, 0), 4000, 8, 100)
+  (behind, in_front) = (space.at(1500, -200), space.at(-1500, 200))
+  expect back_to_front([
+    Block.around(in_front, 90, 90, 90),
+    fence,
+    Block.around(behind, 90, 90, 90),
+  ]) == [2, 1, 0]
+}
