@@ -1,21 +1,18 @@
 // Lays out the whole card.
 import markup
-import random
-import ./family
-import ./garden
 import ./scenery
+import ./search
 import ./svg { Font, flat, ink, white, xy }
 
 const navy = "#17365d"
 const paper = "#fbf9f3"
 
 pub fn draw(seed: u64) -> Text {
-  var rng = random.new(seed)
-  owners = family.imagine(edit rng)
+  made = search.plan_for(seed)
   svg.document(1200, 1720, "Where Everything Landed, card {seed}", [
     svg.rect(xy(1.0, 1.0), 1198.0, 1718.0, svg.outlined(paper), radius: 28.0),
     header(),
-    scenery.draw(garden.imagine(edit rng, owners)),
+    scenery.draw(made.garden),
     footer(seed),
   ])
 }

@@ -18,7 +18,10 @@ const fresh_seeds = 1_000_000
 fn main() -> u8 {
   options = cli.read<Options>("landed") catch e { return cli.report(e) }
   seed = options.seed else u64(Random.below(fresh_seeds))
-  picture = card.draw(seed)
+  picture = card.draw(seed) catch _ {
+    return io.report(1, "landed: found no garden that works for seed {seed}; try another")
+  }
+
   io.save_or_print(options.out?.path(), add => add(picture)) catch e {
     return io.report(1, "landed: {e}")
   }

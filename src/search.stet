@@ -1,0 +1,116 @@
+// Finds a plan for a seed, by trying hollows in a garden, and another garden if those run out.
+import random { Rng }
+import ./dice
+import ./family { Family, Loss }
+import ./flight { Arc }
+import ./garden { Fixture, Garden }
+import ./plan { Find, Hollow, Plan }
+import ./space { Point, at }
+
+const most_gardens = 2000
+const tries_per_child = 250
+
+pub data NoGarden {}
+
+pub fn plan_for(seed: u64) -> Plan {
+  claim if succeeds { plan.keeps_promises(result) }
+
+  var rng = random.new(seed)
+  owners = family.imagine(edit rng)
+  for _ in 0..most_gardens {
+    proposal = propose(edit rng, owners) else continue
+    if proposal.is_sound() { return proposal }
+  }
+
+  fail NoGarden {}
+}
+
+// One child's hollow, and where things go from it.
+data Share { child: Size, hollow: Hollow, finds: List<Find>, over_tree: Arc? }
+
+fn propose(edit rng: Rng, owners: Family) -> Plan? {
+  yard = garden.imagine(edit rng, owners)
+  var shares = List<Share>()
+
+  // The child whose hollow has to face the tree has the least choice, and so goes first.
+  for turn in 0..owners.children.size {
+    child = Size((owners.still_missing.child + turn) % owners.children.size)
+    shares.push(try seat_child(edit rng, owners, child, yard, shares))
+  }
+
+  over_tree = try shares[0].over_tree
+  shares.sort_by(share => share.child)
+  Plan {
+    family: owners,
+    garden: yard,
+    hollows: shares.map(share => share.hollow),
+    finds: shares.flat_map(share => share.finds),
+    over_tree,
+  }
+}
+
+fn seat_child(edit rng: Rng, owners: Family, child: Size, yard: Garden, seated: [Share]) -> Share? {
+  for _ in 0..tries_per_child {
+    share = try_hollow(edit rng, owners, child, yard) else continue
+    if has_room(share, seated, yard) and flies_clear(share, yard) { return share }
+  }
+
+  none
+}
+
+fn try_hollow(edit rng: Rng, owners: Family, child: Size, yard: Garden) -> Share? {
+  (seat, slope) = (dice.pick(edit rng, plan.seats()), rng.between(140, 290))
+  start = seat.on(yard.mat)
+  places = yard.fixtures.filter(fixture => fixture.kind.place is not none)
+  var finds = List<Find>(), over_tree: Arc? = none
+  for loss in owners.losses.filter(loss => loss.child == child) {
+    place = dice.pick(edit rng, places)
+    finds.push(Find { loss, arc: try flight.launch(start, perch(edit rng, place), slope), place })
+  }
+
+  var arcs = finds.map(find => find.arc)
+  if owners.still_missing.child == child {
+    arc = try flight.launch(start, past_tree(edit rng, start, yard), slope)
+    arcs.push(arc)
+    over_tree = arc
+  }
+
+  // The hollow leans midway between its one or two arcs.
+  (first, last) = (start.bearing(arcs[0].to), start.bearing(arcs[arcs.size - 1].to))
+  hollow = Hollow { seat, bearing: first + space.turn(first, last) / 2.0, slope }
+  if not arcs.all(arc => hollow.throws(arc, yard.mat)) { return none }
+  Share { child, hollow, finds, over_tree }
+}
+
+// Returns a spot on top of the fixture where something could have stayed for years.
+fn perch(edit rng: Rng, place: Fixture) -> Point {
+  block = place.block
+  middle = block.center(block.top)
+  if place.kind is not :gutter | :hedge { return middle }
+  if block.right - block.left > block.near - block.far {
+    Point { ..middle, x: rng.between(block.left + 60, block.right - 60) }
+  } else {
+    Point { ..middle, y: rng.between(block.far + 60, block.near - 60) }
+  }
+}
+
+// Returns a spot on the ground that's straight past the trunk.
+fn past_tree(edit rng: Rng, start: Point, yard: Garden) -> Point {
+  (trunk, percent) = (yard.tree.crown, rng.between(125, 175))
+  at(start.x + (trunk.x - start.x) * percent / 100, start.y + (trunk.y - start.y) * percent / 100)
+}
+
+// Hollows aren't side by side and don't throw back across the mat, and no two things land in the
+// same kind of place.
+fn has_room(share: Share, seated: [Share], yard: Garden) -> Bool {
+  spot = share.hollow.seat.on(yard.mat)
+  kinds = (seated.flat_map(other => other.finds) + share.finds).map(find => find.place.kind)
+  seated.all(other => other.hollow.seat.on(yard.mat).distance(spot) > 100)
+    and space.turn(yard.mat.bearing(spot), share.hollow.bearing).abs() <= 60.0
+    and Set.of(kinds).size == kinds.size
+}
+
+fn flies_clear(share: Share, yard: Garden) -> Bool {
+  if share.over_tree is some(arc) and not plan.is_outgrown(arc, yard) { return false }
+  share.finds.all(find => find.arrives(yard))
+}
