@@ -48,8 +48,8 @@ pub fn Family.first_bounce(self) -> Int { @children[0].born + 6 }
 
 pub fn Family.last_bounce(self) -> Int { @children[@children.size - 1].born + 15 }
 
-// A card has room for this many lost things, counting the one that's still missing.
-pub const most_losses = 6
+// A map has room for this many arcs. Six can seldom leave one mat without crossing.
+pub const most_losses = 5
 
 pub fn imagine(edit rng: Rng) -> Family {
   count = dice.pick(edit rng, [2, 3, 3, 3, 4])
@@ -59,9 +59,9 @@ pub fn imagine(edit rng: Rng) -> Family {
     born += rng.between(2, 3)
   }
 
-  // Everyone loses one thing, and at least two of them lose a second. The last is never found.
+  // Everyone loses one thing, and one or two of them lose a second. The last is never found.
   everyone = List.filled_by(count, child => Size(child))
-  second_losses = rng.between(2, min(count, most_losses - count))
+  second_losses = min(count, most_losses - count)
   owners = everyone + dice.shuffled(edit rng, everyone)[..second_losses]
   belongings = dice.shuffled(edit rng, Belonging.all)
   var losses = List<Loss>()

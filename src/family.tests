@@ -1,7 +1,7 @@
 test "every child loses something findable, and nothing is lost twice" (seed: u64) {
   var rng = random.new(seed)
   family = imagine(edit rng)
-  expect 2 <= family.children.size <= 4 and family.losses.size <= 5
+  expect 2 <= family.children.size <= 4 and family.losses.size <= 4
   expect Set.of(family.children.map(child => child.name)).size == family.children.size
   for child in 0..family.children.size { expect family.losses.any(loss => loss.child == child) }
 

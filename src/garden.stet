@@ -86,7 +86,7 @@ fn Kind.block_at(self, center: Point) -> Block { Block.around(center, @width, @d
 
 fn plant_tree(edit rng: Rng) -> Tree {
   radius = rng.between(165, 200)
-  setback = radius + rng.between(50, 140)
+  setback = radius + rng.between(50, 220)
   x = if rng.chance(0.5) { -setback } else { yard_width + setback }
   crown = at(x, rng.between(380, 1040), radius + rng.between(230, 270))
   Tree { crown, radius, old_height: rng.between(160, 185) }

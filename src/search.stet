@@ -5,9 +5,10 @@ import ./family { Family, Loss }
 import ./flight { Arc }
 import ./garden { Fixture, Garden }
 import ./plan { Find, Hollow, Plan }
+import ./sight { Track }
 import ./space { Point, at }
 
-const most_gardens = 2000
+const most_gardens = 20_000
 const tries_per_child = 250
 
 pub data NoGarden {}
@@ -30,6 +31,8 @@ data Share { child: Size, hollow: Hollow, finds: List<Find>, over_tree: Arc? }
 
 fn propose(edit rng: Rng, owners: Family) -> Plan? {
   yard = garden.imagine(edit rng, owners)
+  if not sight.is_open(yard) { return none }
+
   var shares = List<Share>()
 
   // The child whose hollow has to face the tree has the least choice, and so goes first.
@@ -52,7 +55,11 @@ fn propose(edit rng: Rng, owners: Family) -> Plan? {
 fn seat_child(edit rng: Rng, owners: Family, child: Size, yard: Garden, seated: [Share]) -> Share? {
   for _ in 0..tries_per_child {
     share = try_hollow(edit rng, owners, child, yard) else continue
-    if has_room(share, seated, yard) and flies_clear(share, yard) { return share }
+    if has_room(share, seated, yard)
+        and flies_clear(share, yard)
+        and reads_well(share, seated, yard) {
+      return share
+    }
   }
 
   none
@@ -106,11 +113,27 @@ fn has_room(share: Share, seated: [Share], yard: Garden) -> Bool {
   spot = share.hollow.seat.on(yard.mat)
   kinds = (seated.flat_map(other => other.finds) + share.finds).map(find => find.place.kind)
   seated.all(other => other.hollow.seat.on(yard.mat).distance(spot) > 100)
-    and space.turn(yard.mat.bearing(spot), share.hollow.bearing).abs() <= 60.0
+    and space.turn(yard.mat.bearing(spot), share.hollow.bearing).abs() <= 80.0
     and Set.of(kinds).size == kinds.size
 }
 
 fn flies_clear(share: Share, yard: Garden) -> Bool {
   if share.over_tree is some(arc) and not plan.is_outgrown(arc, yard) { return false }
   share.finds.all(find => find.arrives(yard))
+}
+
+fn Share.tracks(self, yard: Garden) -> List<Track> {
+  var arcs = @finds.map(find => find.arc)
+  if @over_tree is some(arc) { arcs.push(arc) }
+  arcs.map(arc => Track(arc, yard))
+}
+
+fn reads_well(share: Share, seated: [Share], yard: Garden) -> Bool {
+  var drawn = seated.flat_map(other => other.tracks(yard))
+  for track in share.tracks(yard) {
+    if not track.is_in_view(yard) or drawn.any(other => track.tangles_with(other)) { return false }
+    drawn.push(track)
+  }
+
+  true
 }

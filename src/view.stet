@@ -14,6 +14,21 @@ pub fn project(point: Point) -> Pixel {
   xy(505.0 + 0.40 * x - 0.20 * y, 455.0 + 0.07 * x + 0.24 * y - 0.38 * z)
 }
 
+// Moving this way doesn't move a point on the card, since it's straight toward the reader.
+const toward_reader = (1.0, 2.0, 0.55 / 0.38)
+
+// Whether the line from the point to the reader passes through the block.
+pub fn hides(block: Block, point: Point) -> Bool {
+  (x, y, z) = toward_reader
+  enters = max(F64(block.left - point.x) / x, F64(block.far - point.y) / y)
+  leaves = min(F64(block.right - point.x) / x, F64(block.near - point.y) / y)
+  max(enters, 0.0) < min(leaves, F64(block.top - point.z) / z)
+}
+
+pub fn is_in_frame(pixel: Pixel, margin: F64) -> Bool {
+  margin <= pixel.x - corner.x <= width - margin and margin <= pixel.y - corner.y <= height - margin
+}
+
 fn is_behind(block: Block, other: Block) -> Bool {
   (block.right <= other.left and block.far < other.near)
     or (block.near <= other.far and block.left < other.right)
@@ -39,4 +54,13 @@ test "a long fence is painted after what's behind it, wherever its middle is" {
     fence,
     Block.around(behind, 90, 90, 90),
   ]) == [2, 1, 0]
+}
+
+test "a shed hides what's behind it, but not what's on it, beside it or in front" {
+  shed = Block.around(space.at(0, 0), 200, 200, 200)
+  expect hides(shed, space.at(-50, -200))
+  expect not hides(
+    shed,
+    each(space.at(0, 0, 200), space.at(300, 0), space.at(0, 150), space.at(-250, -500)),
+  )
 }

@@ -1,0 +1,98 @@
+// What a reader can make out on the map. A bounce can be right, and still be hidden or tangled.
+import ./flight { Arc }
+import ./garden { Garden }
+import ./plan { Plan }
+import ./space { Point }
+import ./svg { Pixel }
+import ./view { project }
+
+const dot_spacing = 12.0
+
+// An arc as it's drawn: evenly spaced dots, as far as a stone gets today.
+pub data Track { dots: List<Pixel>, points: List<Point>, end: Pixel, is_stopped: Bool }
+
+pub fn Track.new(arc: Arc, yard: Garden) -> Track {
+  stop = plan.strike(arc, yard.tree)
+  last_tick = stop else flight.ticks
+  var points: List<Point> = [arc.from], dots: List<Pixel> = [project(arc.from)]
+  for tick in 0..=last_tick by 8 {
+    point = arc.position(tick)
+    if project(point).distance(dots[dots.size - 1]) >= dot_spacing {
+      points.push(point)
+      dots.push(project(point))
+    }
+  }
+
+  points.push(arc.position(last_tick))
+  Track { dots, points, end: project(arc.position(last_tick)), is_stopped: stop is not none }
+}
+
+// One for each find, and then the one that the tree stops.
+pub fn tracks(made: Plan) -> List<Track> {
+  (made.finds.map(find => find.arc) + [made.over_tree]).map(arc => Track(arc, made.garden))
+}
+
+fn is_hidden(point: Point, yard: Garden) -> Bool {
+  yard.fixtures.any(fixture => view.hides(fixture.block, point))
+}
+
+// Whether a point is drawn over the tree's crown, or within a margin of it.
+fn is_against_crown(point: Point, yard: Garden, margin: F64) -> Bool {
+  project(point).distance(project(yard.tree.crown)) < F64(yard.tree.radius) * view.scale + margin
+}
+
+// Whether the mat, the exits and the foot of the tree can all be seen, and the tree covers nothing.
+pub fn is_open(yard: Garden) -> Bool {
+  rim = [(-210, 0), (-150, 150), (0, 210), (150, 150), (210, 0), (150, -150)]
+  landmarks = rim.map(((x, y)) => yard.mat.plus(x, y))
+    + yard.exits.map(exit => exit.gap.center(60))
+    + yard.exits.map(exit => exit.beyond(185))
+    + [yard.tree.block().center()]
+  furniture = yard.fixtures
+    .filter(fixture => fixture.kind.width > 0)
+    .map(fixture => fixture.block.center(fixture.block.top / 2))
+  sapling = project(yard.tree.back_then().crown)
+  landmarks.all(point => not is_hidden(point, yard) and not is_against_crown(point, yard, 20.0))
+    and furniture.all(
+      point => not is_against_crown(point, yard, 15.0) and project(point).distance(sapling) > 70.0
+    )
+}
+
+// An arc has to be wide enough to look like one. Only the stopped one may touch the tree, even on
+// paper, and it has to stop near the crown's edge, or it would seem to pass in front.
+pub fn Track.is_in_view(self, yard: Garden) -> Bool {
+  margin = if @is_stopped { -30.0 } else { 26.0 }
+  (@end.x - @dots[0].x).abs() >= 75.0
+    and @dots.all(dot => view.is_in_frame(dot, 45.0))
+    and @points.all(
+      point => not is_hidden(point, yard) and not is_against_crown(point, yard, margin)
+    )
+}
+
+pub fn Track.comes_within(self, distance: F64, pixel: Pixel) -> Bool {
+  @dots.any(dot => dot.distance(pixel) < distance)
+}
+
+// Whether two arcs from one hollow change places within their first dots.
+fn Track.swaps_sides(self, other: Track, dot_count: Int) -> Bool {
+  start = @dots[0]
+  var sides = Set<Bool>()
+  for index in 1..=dot_count {
+    (mine, some(theirs)) = (@dots[index], other.dots.get(index)) else break
+    sides.add((mine.x - start.x) * (theirs.y - start.y) > (mine.y - start.y) * (theirs.x - start.x))
+  }
+
+  sides.size > 1
+}
+
+// Two arcs from one hollow start together, but have to part early and stay apart.
+fn Track.crowds(self, other: Track) -> Bool {
+  parting = @dots.find_where(dot => not other.comes_within(16.0, dot)) else return true
+  allowed = if @points[0] == other.points[0] { @dots.size * 2 / 5 } else { 0 }
+  parting > allowed
+    or @swaps_sides(other, parting)
+    or @dots[parting..].any(dot => other.comes_within(15.0, dot))
+    or @comes_within(55.0, other.end)
+}
+
+pub fn Track.tangles_with(self, other: Track) -> Bool { @crowds(other) or other.crowds(self) }
