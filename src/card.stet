@@ -1,5 +1,6 @@
 // Lays out the whole card.
 import markup
+import ./overlay
 import ./scenery
 import ./search
 import ./svg { Font, flat, ink, white, xy }
@@ -13,6 +14,7 @@ pub fn draw(seed: u64) -> Text {
     svg.rect(xy(1.0, 1.0), 1198.0, 1718.0, svg.outlined(paper), radius: 28.0),
     header(),
     scenery.draw(made.garden),
+    overlay.draw(made),
     footer(seed),
   ])
 }

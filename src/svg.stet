@@ -74,6 +74,15 @@ pub fn ring(center: Pixel, radius: F64, count: Size) -> List<Pixel> {
   List.filled_by(count, index => center.toward(360.0 * F64(index) / F64(count), radius))
 }
 
+// Moves a drawing's origin to `at`, and scales it and turns it about there.
+pub fn placed(at: Pixel, parts: [Html], scale: F64 = 1.0, degrees: F64 = 0.0) -> Html {
+  transform = "translate({at}) rotate({number(degrees)}) scale({number(scale)})"
+  "<g transform='{transform}'>\n{parts}</g>\n"
+}
+
+// Gives a part of the picture a name, for screen readers and tooltips.
+pub fn titled(title: Str, parts: [Html]) -> Html { "<g><title>{title}</title>\n{parts}</g>\n" }
+
 // Cuts off whatever falls outside a rectangle.
 pub fn window(corner: Pixel, width: F64, height: F64, parts: [Html]) -> Html {
   """
