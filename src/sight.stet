@@ -2,7 +2,7 @@
 import ./flight { Arc }
 import ./garden { Garden }
 import ./plan { Plan }
-import ./space { Point }
+import ./space { Block, Point }
 import ./svg { Pixel }
 import ./view { project }
 
@@ -58,11 +58,22 @@ pub fn is_open(yard: Garden) -> Bool {
     )
 }
 
+// An arc that's drawn across an outbuilding looks as if it went through, unless it ends there.
+fn Track.seems_to_pierce(self, yard: Garden) -> Bool {
+  landing = Block.around(@points[@points.size - 1], 2, 2, 0)
+  yard.fixtures.any(fixture => {
+    fixture.kind is :shed | :greenhouse | :doghouse
+      and not fixture.block.overlaps(landing)
+      and @points.any(point => view.lines_up(fixture.block, point))
+  })
+}
+
 // An arc has to be wide enough to look like one. Only the stopped one may touch the tree, even on
 // paper, and it has to stop near the crown's edge, or it would seem to pass in front.
 pub fn Track.is_in_view(self, yard: Garden) -> Bool {
   margin = if @is_stopped { -30.0 } else { 26.0 }
   (@end.x - @dots[0].x).abs() >= 75.0
+    and not @seems_to_pierce(yard)
     and @dots.all(dot => view.is_in_frame(dot, 45.0))
     and @points.all(
       point => not is_hidden(point, yard) and not is_against_crown(point, yard, margin)

@@ -17,13 +17,23 @@ pub fn project(point: Point) -> Pixel {
 // Moving this way doesn't move a point on the card, since it's straight toward the reader.
 const toward_reader = (1.0, 2.0, 0.55 / 0.38)
 
-// Whether the line from the point to the reader passes through the block.
-pub fn hides(block: Block, point: Point) -> Bool {
+// Returns how far from the point, toward the reader, the line of sight enters and leaves the block.
+fn passage(block: Block, point: Point) -> (F64, F64)? {
   (x, y, z) = toward_reader
-  enters = max(F64(block.left - point.x) / x, F64(block.far - point.y) / y)
-  leaves = min(F64(block.right - point.x) / x, F64(block.near - point.y) / y)
-  max(enters, 0.0) < min(leaves, F64(block.top - point.z) / z)
+  enters = max(max(F64(block.left - point.x) / x, F64(block.far - point.y) / y), F64(-point.z) / z)
+  leaves = min(
+    min(F64(block.right - point.x) / x, F64(block.near - point.y) / y),
+    F64(block.top - point.z) / z,
+  )
+  if enters < leaves { (enters, leaves) } else { none }
 }
+
+pub fn hides(block: Block, point: Point) -> Bool {
+  passage(block, point) is some((_, leaves)) and leaves > 0.0
+}
+
+// Whether the point is drawn within the block's outline, either in front of it or behind.
+pub fn lines_up(block: Block, point: Point) -> Bool { passage(block, point) is not none }
 
 pub fn is_in_frame(pixel: Pixel, margin: F64) -> Bool {
   margin <= pixel.x - corner.x <= width - margin and margin <= pixel.y - corner.y <= height - margin
@@ -63,4 +73,5 @@ test "a shed hides what's behind it, but not what's on it, beside it or in front
     shed,
     each(space.at(0, 0, 200), space.at(300, 0), space.at(0, 150), space.at(-250, -500)),
   )
+  expect lines_up(shed, space.at(50, 150, 150)) and not lines_up(shed, space.at(300, 0))
 }
