@@ -11,7 +11,7 @@ pub const yard_depth = 1300
 pub const mat_radius = 180
 const gap_width = 150
 
-// The sizes are those of a free-standing one. `place` says where a thing is if it lands there.
+// A width of 0 means that it's built to fit. `place` says where a thing is if it lands there.
 pub table Kind | width: Int | depth: Int | top: Int | place: Str? {
   house        | 0          | 480        | 530      | none
   gutter       | 0          | 24         | 275      | "in the gutter"
@@ -27,6 +27,8 @@ pub table Kind | width: Int | depth: Int | top: Int | place: Str? {
   barrel       | 90         | 90         | 110      | "in the rain barrel"
   doghouse     | 110        | 130        | 115      | "on the doghouse"
 }
+
+pub fn Kind.stands_free(self) -> Bool { @width > 0 }
 
 // `look` chooses among a kind's colors and shapes.
 pub data Fixture { kind: Kind, block: Block, look: Size = 0 }

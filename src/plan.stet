@@ -49,8 +49,8 @@ pub data Plan {
   family: Family,
   garden: Garden,
   hollows: List<Hollow>,  // one for each child, in the same order
-  finds: List<Find>,
-  over_tree: Arc,  // the whole flight of what's still missing, as it went at the time
+  finds: List<Find>,      // from left to right on the map
+  over_tree: Arc,         // the whole flight of what's still missing, as it went at the time
 }
 
 // Returns when a stone on this arc first touches the tree's crown, if it does.

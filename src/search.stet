@@ -4,9 +4,11 @@ import ./dice
 import ./family { Family, Loss }
 import ./flight { Arc }
 import ./garden { Fixture, Garden }
+import ./labels
 import ./plan { Find, Hollow, Plan }
 import ./sight { Track }
 import ./space { Point, at }
+import ./view
 
 const most_gardens = 20_000
 const tries_per_child = 250
@@ -20,7 +22,7 @@ pub fn plan_for(seed: u64) -> Plan {
   owners = family.imagine(edit rng)
   for _ in 0..most_gardens {
     proposal = propose(edit rng, owners) else continue
-    if proposal.is_sound() { return proposal }
+    if proposal.is_sound() and labels.place(proposal) is not none { return proposal }
   }
 
   fail NoGarden {}
@@ -47,7 +49,7 @@ fn propose(edit rng: Rng, owners: Family) -> Plan? {
     family: owners,
     garden: yard,
     hollows: shares.map(share => share.hollow),
-    finds: shares.flat_map(share => share.finds),
+    finds: shares.flat_map(share => share.finds).sorted_by(find => view.project(find.arc.to).x),
     over_tree,
   }
 }

@@ -49,7 +49,7 @@ pub fn is_open(yard: Garden) -> Bool {
     + yard.exits.map(exit => exit.beyond(185))
     + [yard.tree.block().center()]
   furniture = yard.fixtures
-    .filter(fixture => fixture.kind.width > 0)
+    .filter(fixture => fixture.kind.stands_free())
     .map(fixture => fixture.block.center(fixture.block.top / 2))
   sapling = project(yard.tree.back_then().crown)
   landmarks.all(point => not is_hidden(point, yard) and not is_against_crown(point, yard, 20.0))

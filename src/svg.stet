@@ -80,6 +80,8 @@ pub fn placed(at: Pixel, parts: [Html], scale: F64 = 1.0, degrees: F64 = 0.0) ->
   "<g transform='{transform}'>\n{parts}</g>\n"
 }
 
+pub fn dashed(parts: [Html]) -> Html { "<g stroke-dasharray='3 4'>\n{parts}</g>\n" }
+
 // Gives a part of the picture a name, for screen readers and tooltips.
 pub fn titled(title: Str, parts: [Html]) -> Html { "<g><title>{title}</title>\n{parts}</g>\n" }
 

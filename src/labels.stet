@@ -1,0 +1,107 @@
+// Finds a free spot on the map for each label, close to what it names.
+import ./garden { Exit, Garden }
+import ./plan { Plan }
+import ./sight
+import ./svg { Pixel }
+import ./view { project }
+
+pub data Patch { center: Pixel, width: F64, height: F64 }
+
+fn square(center: Pixel, side: F64) -> Patch { Patch { center, width: side, height: side } }
+
+pub fn Patch.corner(self) -> Pixel { @center.plus(-@width / 2.0, -@height / 2.0) }
+
+fn Patch.overlaps(self, other: Patch) -> Bool {
+  (@center.x - other.center.x).abs() < (@width + other.width) / 2.0
+    and (@center.y - other.center.y).abs() < (@height + other.height) / 2.0
+}
+
+// Where a belonging is drawn, so that it rests on the spot where it landed.
+pub fn resting_on(spot: Pixel) -> Patch { square(spot.plus(0.0, -12.0), 46.0) }
+
+pub data Labels {
+  numbers: List<Patch>,  // one for each of `sight.tracks`
+  exits: List<Patch>,
+  tree: Patch,
+}
+
+// Returns none if the map is too crowded for any one of them.
+pub fn place(made: Plan) -> Labels? {
+  tracks = sight.tracks(made)
+  ends = tracks.map(track => if track.is_stopped {
+    square(track.end, 34.0)
+  } else {
+    resting_on(track.end)
+  })
+
+  var taken = landmarks(made.garden) + ends
+  for track in tracks { taken += track.dots.map(dot => square(dot, 14.0)) }
+
+  var numbers = List<Patch>()
+  for end in ends {
+    spots = [-90, -45, -135, 0, 180, 45, 135, 90]
+      .map(degrees => end.center.toward(F64(degrees), if degrees % 90 == 0 { 40.0 } else { 54.0 }))
+      .filter(spot => ends.all(other => other == end or other.center.distance(spot) > 70.0))
+    numbers.push(try occupy(edit taken, spots, 28.0, 28.0))
+  }
+
+  var exits = List<Patch>()
+  for exit in made.garden.exits {
+    exits.push(try occupy(edit taken, sign_spots(exit), 104.0, 50.0))
+  }
+
+  foot = project(made.garden.tree.block().center())
+  spots = [foot.plus(0.0, 17.0), foot.plus(70.0, -50.0), foot.plus(-70.0, -50.0)]
+  Labels { numbers, exits, tree: try occupy(edit taken, spots, 88.0, 22.0) }
+}
+
+// What no label should cover: the trampoline, the exits' arrows, the young tree and the furniture.
+fn landmarks(yard: Garden) -> List<Patch> {
+  var patches: List<Patch> = [
+    Patch { center: project(yard.mat), width: 196.0, height: 116.0 },
+    Patch { center: project(yard.tree.block().center(100)), width: 46.0, height: 78.0 },
+  ]
+  for exit in yard.exits {
+    for out in -150..=170 by 40 { patches.push(square(project(exit.beyond(out)), 22.0)) }
+  }
+
+  for fixture in yard.fixtures.filter(fixture => fixture.kind.stands_free()) {
+    patches.push(
+      square(project(fixture.block.center(fixture.block.top / 2)), F64(fixture.kind.depth) * 0.3)
+    )
+  }
+
+  patches
+}
+
+// A sign goes just past the tip of its arrow, or else alongside.
+fn sign_spots(exit: Exit) -> List<Pixel> {
+  out = F64(exit.side.out_x)
+  offsets: List<(F64, F64)> = if exit.side is :back {
+    [(-72.0, 0.0), (104.0, 6.0)]
+  } else {
+    [
+      (62.0 * out, 0.0),
+      (62.0 * out, 22.0),
+      (62.0 * out, -22.0),
+      (30.0 * out, 46.0),
+      (30.0 * out, -48.0),
+    ]
+  }
+
+  offsets.map(((x, y)) => project(exit.beyond(185)).plus(x, y))
+}
+
+fn occupy(edit taken: List<Patch>, spots: [Pixel], width: F64, height: F64) -> Patch? {
+  for center in spots {
+    patch = Patch { center, width, height }
+    fits = view.is_in_frame(patch.corner(), 6.0)
+      and view.is_in_frame(patch.corner().plus(width, height), 6.0)
+    if fits and not taken.any(other => other.overlaps(patch)) {
+      taken.push(patch)
+      return patch
+    }
+  }
+
+  none
+}
