@@ -1,47 +1,56 @@
 // Lays out the whole card.
 import markup
+import ./family { Family }
 import ./overlay
 import ./scenery
 import ./search
-import ./svg { Font, flat, ink, white, xy }
+import ./seating
+import ./svg { Font, flat, white, xy }
+import ./view
+import ./weather
 
 const navy = "#17365d"
+const gold = "#f4c430"
 const paper = "#fbf9f3"
+const title = "Where Everything Landed"
 
-pub fn draw(seed: u64) -> Text {
+pub fn draw(seed: u64) -> Text uses nothing {
   made = search.plan_for(seed)
-  svg.document(1200, 1720, "Where Everything Landed, card {seed}", [
+  svg.document(1200, 1720, "{title}: {made.family.address}", [
     svg.rect(xy(1.0, 1.0), 1198.0, 1718.0, svg.outlined(paper), radius: 28.0),
-    header(),
+    header(made.family),
     scenery.draw(made.garden),
+    weather.hail(made, seed),
     overlay.draw(made),
+    svg.rect(view.corner, view.width, view.height, svg.pen(svg.ink, 2.0)),
+    heading(30.0, "SEATING PLAN"),
+    svg.placed(xy(30.0, 988.0), seating.draw(made)),
     footer(seed),
   ])
 }
 
-fn header() -> Html {
+fn header(owners: Family) -> Html {
+  service = "Trampoline in service {owners.first_bounce()}–{owners.last_bounce()}"
+  large = Font { size: 47, color: white, is_bold: true }
   Html.join([
     svg.path("M1 112V29A28 28 0 0 1 29 1H1171A28 28 0 0 1 1199 29V112Z", flat(navy)),
-    svg.rect(xy(1.0, 112.0), 1198.0, 8.0, flat("#f4c430")),
-    svg.text(xy(32.0, 42.0), "SAFETY INFORMATION", Font {
-      size: 16,
-      color: "#f4c430",
-      is_bold: true,
-    }),
-    svg.text(xy(30.0, 89.0), "Where Everything Landed", Font {
-      size: 47,
-      color: white,
-      is_bold: true,
-    }),
+    svg.rect(xy(1.0, 112.0), 1198.0, 8.0, flat(gold)),
+    svg.text(xy(31.0, 42.0), "SAFETY INFORMATION", Font { size: 16, color: gold, is_bold: true }),
+    svg.text(xy(30.0, 89.0), title, large),
+    svg.text(xy(1170.0, 62.0), owners.address, Font { ..large, size: 26, anchor: :end }),
+    svg.text(xy(1170.0, 89.0), service, Font { size: 16, color: white, anchor: :end }),
   ])
 }
 
+fn heading(x: F64, words: Str) -> Html {
+  svg.text(xy(x, 975.0), words, Font { size: 19, color: navy, is_bold: true })
+}
+
 fn footer(seed: u64) -> Html {
+  request = "Please do not remove this card from the yard."
   Html.join([
-    svg.text(xy(32.0, 1694.0), "Please do not remove this card from the garden.", Font {
-      size: 16,
-      is_bold: true,
-    }),
-    svg.text(xy(1168.0, 1694.0), "Card {seed}", Font { size: 14, anchor: :end }),
+    svg.text(xy(30.0, 1695.0), request, Font { size: 15, is_bold: true }),
+    svg.text(xy(388.0, 1695.0), "Belongings are smaller than you remember.", Font { size: 15 }),
+    svg.text(xy(1170.0, 1695.0), "Card {seed}", Font { size: 15, anchor: :end }),
   ])
 }

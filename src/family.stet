@@ -34,6 +34,8 @@ const streets: List<Text> = [
 
 pub data Child { name: Text, born: Int }
 
+pub fn Child.moved_out(self) -> Int { @born + 18 }
+
 // `child` is a position in the family's children.
 pub data Loss { child: Size, belonging: Belonging, year: Int }
 

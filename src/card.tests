@@ -1,0 +1,24 @@
+import ./pictograms
+import ./sight
+
+test "the card shows every child, seat, arc, lost thing and exit in its plan" {
+  seed = u64(each(0..12))
+  (made, picture) = (search.plan_for(seed), draw(seed))
+  for child, person in made.family.children {
+    expect picture.contains(">{person.name}<")
+      and picture.contains(">Moved away {person.born + 18}<")
+    expect picture.count(">{made.hollows[child].seat.label()}<") == 2  // on the mat, and in the key
+  }
+
+  losses = made.finds.map(find => find.loss) + [made.family.still_missing]
+  for index, track in sight.tracks(made) {
+    expect picture.contains(
+      overlay.dotted(track.dots[1..], pictograms.color_of(losses[index].child)).text()
+    )
+    expect picture.contains("<title>{losses[index].belonging.label}<") != track.is_stopped
+  }
+
+  expect picture.count(">EXIT<") == made.garden.exits.size
+  for exit in made.garden.exits { expect picture.contains(">Last used {exit.last_used}<") }
+  expect not picture.contains("NaN")
+}

@@ -1,0 +1,117 @@
+// Draws the mat as a seating plan, in a column that's 340 pixels wide and 672 high.
+import markup
+import ./fixtures
+import ./overlay
+import ./pictograms { color_of }
+import ./plan { Hollow, Plan, Seat }
+import ./space
+import ./svg { Font, Paint, Pixel, flat, ink, outlined, pen, white, xy }
+import ./weather
+
+const middle = xy(170.0, 198.0)
+const scale = 0.72
+
+pub fn draw(made: Plan) -> List<Html> {
+  var parts: List<Html> = [
+    svg.rect(xy(0.0, 0.0), 340.0, 672.0, outlined(white), radius: 10.0),
+    mat(),
+  ]
+  for seat in plan.seats() {
+    if not made.hollows.any(hollow => hollow.seat == seat) { parts.push(empty_seat(seat)) }
+  }
+
+  first_line = 447.0 - 17.0 * F64(made.hollows.size - 1)
+  for child, hollow in made.hollows {
+    parts.push(worn_seat(hollow, color_of(child)))
+    parts.push(svg.placed(xy(0.0, first_line + 34.0 * F64(child)), passenger(made, child)))
+  }
+
+  parts + [svg.placed(xy(0.0, 526.0), how_it_works(made))]
+}
+
+fn position(seat: Seat) -> Pixel {
+  spot = seat.on(space.at(0, 0))
+  middle.plus(F64(spot.x) * scale, F64(spot.y) * scale)
+}
+
+fn mat() -> Html {
+  var parts: List<Html> = [
+    svg.path("M134 28l6-10l6 10z", flat(ink)),
+    svg.text(xy(153.0, 28.0), "HOUSE", Font { size: 13, is_bold: true }),
+    svg.circle(middle, 157.0, outlined(fixtures.padding)),
+    svg.circle(middle, 143.0, outlined(white, 1.0)),
+  ]
+  for spring in svg.ring(middle, 143.0, 60) {
+    parts.push(svg.line([middle, spring], pen("#7d8892", 2.5)))
+  }
+
+  parts.push(svg.circle(middle, 131.0, outlined(fixtures.mat)))
+  for row in 1..=5 {
+    aisle = xy(middle.x, position(Seat { row, column: :b }).y + 4.5)
+    parts.push(svg.text(aisle, "{row}", Font { size: 13, color: "#c3ccd4", anchor: :middle }))
+  }
+
+  Html.join(parts)
+}
+
+fn empty_seat(seat: Seat) -> Html {
+  svg.placed(position(seat), [
+    svg.rect(xy(-15.0, -15.0), 30.0, 30.0, pen("#7d8892"), radius: 7.0),
+    svg.path("M-14 9H14", pen("#7d8892")),
+    svg.text(xy(0.0, 2.0), seat.column.letter, Font {
+      size: 12,
+      color: "#9aa5af",
+      anchor: :middle,
+    }),
+  ])
+}
+
+// The contours spread out on the side that things leave by.
+fn worn_seat(hollow: Hollow, color: Str) -> Html {
+  paint = Paint { fill: color, stroke: white, width: 1.5 }
+  center = position(hollow.seat)
+  shapes: List<Html> = [
+    svg.circle(xy(4.0, 0.0), 27.0, flat("#5c6874")),
+    svg.circle(xy(2.0, 0.0), 22.5, flat("#8e99a3")),
+    svg.path("M0-5H40V-12L58 0L40 12V5H0Z", paint),
+    svg.circle(xy(0.0, 0.0), 17.5, paint),
+  ]
+  Html.join([svg.placed(center, shapes, degrees: hollow.bearing), seat_number(center, hollow.seat)])
+}
+
+fn seat_number(center: Pixel, seat: Seat) -> Html {
+  font = Font { size: 15, color: white, is_bold: true, anchor: :middle }
+  svg.text(center.plus(0.0, 5.4), seat.label(), font)
+}
+
+fn passenger(made: Plan, child: Size) -> List<Html> {
+  person = made.family.children[child]
+  [
+    svg.rect(xy(22.0, -13.0), 40.0, 26.0, flat(color_of(child)), radius: 13.0),
+    seat_number(xy(42.0, 0.0), made.hollows[child].seat),
+    svg.text(xy(74.0, 6.0), person.name, Font { size: 18, is_bold: true }),
+    svg.text(xy(318.0, 6.0), "Moved away {person.moved_out()}", Font { size: 15, anchor: :end }),
+  ]
+}
+
+// One hollow from the side, with a stone coming in and going out.
+fn how_it_works(made: Plan) -> List<Html> {
+  loss = made.finds[0].loss
+  dots = List.filled_by(
+    14,
+    step => xy(107.0 + 11.5 * F64(step), 24.0 + 0.75 * (F64(step) - 7.6).powi(2)),
+  )
+  [
+    svg.path("M22 0H318", pen("#c3ccd4", 1.0)),
+    svg.path("M34 104V72M166 104V72", pen("#7d8892", 4.0)),
+    svg.path("M28 72H70C84 72 96 88 112 88S134 72 148 72H172", pen(fixtures.mat, 4.0)),
+    svg.path("M78 74C90 79 99 88 112 88Q122 88 130 81", pen(color_of(loss.child), 5.0)),
+    svg.placed(xy(92.0, 64.0), [weather.hailstone(xy(0.0, 0.0))], scale: 2.0),
+    overlay.dotted(dots, color_of(loss.child)),
+    svg.placed(xy(286.0, 77.0), [pictograms.draw(loss)]),
+    svg.text(xy(170.0, 130.0), "In the event of hail, follow the dots.", Font {
+      size: 15,
+      anchor: :middle,
+    }),
+  ]
+}
