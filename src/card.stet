@@ -2,6 +2,8 @@
 import markup
 import ./family { Family }
 import ./overlay
+import ./panels
+import ./parent { Parent }
 import ./scenery
 import ./search
 import ./seating
@@ -25,6 +27,8 @@ pub fn draw(seed: u64) -> Text uses nothing {
     svg.rect(view.corner, view.width, view.height, svg.pen(svg.ink, 2.0)),
     heading(30.0, "SEATING PLAN"),
     svg.placed(xy(30.0, 988.0), seating.draw(made)),
+    heading(388.0, "RETRIEVE, THEN HOLD"),
+    svg.placed(xy(388.0, 988.0), panels.draw(made, Parent(seed))),
     footer(seed),
   ])
 }

@@ -22,3 +22,15 @@ test "the card shows every child, seat, arc, lost thing and exit in its plan" {
   for exit in made.garden.exits { expect picture.contains(">Last used {exit.last_used}<") }
   expect not picture.contains("NaN")
 }
+
+test "each lost thing has a panel, where it's retrieved and then held" {
+  seed = u64(each(0..12))
+  made = search.plan_for(seed)
+  drawn = panels.draw(made, Parent(seed))
+  for index, find in made.finds {
+    panel = drawn[index].text()
+    expect panel.contains(">{index + 1}<") and panel.contains(", {find.loss.year}<")
+    expect panel.contains(">{made.family.children[find.loss.child].name}’s ")
+    expect panel.count(pictograms.draw(find.loss).text()) == 2
+  }
+}

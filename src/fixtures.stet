@@ -43,11 +43,15 @@ const home_colors = [
 
 const neighbor_colors = Colors { front: "#f5f4ef", side: "#dfdfd9", roof: "#c3c9cd" }
 
+pub fn house_paint(fixture: Fixture) -> Colors {
+  if fixture.is_next_door() { neighbor_colors } else { home_colors[fixture.look % 3] }
+}
+
 // The family's house is the one in color, with a light left on.
 fn house(fixture: Fixture) -> Html {
   Fixture { block, look, .. } = fixture
   is_home = not fixture.is_next_door()
-  colors = if is_home { home_colors[look % 3] } else { neighbor_colors }
+  colors = house_paint(fixture)
   ridge = at(block.left + 130 + look * 7, block.center().y, block.top - 65)
   var parts: List<Html> = [
     solids.eaves_on(Block { ..block, top: ridge.z }, Kind.gutter.top, colors),

@@ -98,8 +98,9 @@ fn Garden.build_house(edit self, edit rng: Rng, plot_left: Int) {
   (left, right) = (plot_left + rng.between(60, 170), plot_left + yard_width - rng.between(90, 240))
   house = Block { left, right, far: -Kind.house.depth, near: 0, top: Kind.house.top }
   gutter = Block { left, right, far: 0, near: Kind.gutter.depth, top: Kind.gutter.top }
-  @fixtures.push(Fixture { kind: :house, block: house, look: rng.below(60) })
-  @fixtures.push(Fixture { kind: :gutter, block: gutter })
+  look = rng.below(60)
+  @fixtures.push(Fixture { kind: :house, block: house, look })
+  @fixtures.push(Fixture { kind: :gutter, block: gutter, look })
 }
 
 // Returns a stretch of fence or hedge, between two distances along this side.

@@ -1,0 +1,88 @@
+// Draws the numbered panels, in an area that's 782 pixels wide and 672 high.
+import markup
+import ./family { Family, Loss }
+import ./overlay
+import ./parent { Parent }
+import ./pictograms
+import ./plan { Plan }
+import ./retrieval
+import ./svg { Font, flat, ink, outlined, pen, white, xy }
+
+const panel_width = 385.0
+const frame_width = 178.0
+
+// It gets later from one panel to the next, and the parent stands there for longer.
+data Pause { sky: Text, minutes: Int }
+
+const pauses = [
+  Pause { sky: "#dce9f2", minutes: 5 },
+  Pause { sky: "#e9ecdf", minutes: 10 },
+  Pause { sky: "#fbe9c4", minutes: 25 },
+  Pause { sky: "#f5cfb8", minutes: 40 },
+]
+
+pub fn draw(made: Plan, finder: Parent) -> List<Html> {
+  var parts = List<Html>()
+  for index in 0..made.finds.size {
+    corner = xy(397.0 * F64(index % 2), 228.0 * F64(index / 2))
+    parts.push(svg.placed(corner, find_panel(made, index, finder)))
+  }
+
+  parts
+}
+
+fn find_panel(made: Plan, index: Int, finder: Parent) -> List<Html> {
+  (find, pause) = (made.finds[index], pauses[index])
+  Loss { belonging, year, .. } = find.loss
+  place = find.place.kind.place else panic("nothing lands on a kind that has no place")
+  standing = svg.placed(xy(82.0, 210.0), finder.holding([pictograms.draw(find.loss)]))
+  [
+    border(panel_width),
+    title(index + 1, made.family, find.loss),
+    svg.text(xy(panel_width - 12.0, 25.0), "{place}, {year}", Font { size: 14, anchor: :end }),
+    frame(11.0, frame_width, pause.sky, retrieval.draw(find, finder)),
+    frame(196.0, frame_width, pause.sky, [standing, timer(pause.minutes)]),
+    caption(
+      panel_width / 2.0,
+      if year % 2 == 0 { belonging.remark } else { belonging.other_remark },
+    ),
+  ]
+}
+
+fn border(width: F64) -> Html {
+  svg.rect(xy(0.0, 0.0), width, 216.0, outlined(white), radius: 10.0)
+}
+
+fn title(number: Int, owners: Family, loss: Loss) -> Html {
+  words = "{owners.children[loss.child].name}’s {loss.belonging.label.lower_ascii()}"
+  Html.join([
+    overlay.badge(xy(23.0, 19.5), number),
+    svg.text(xy(42.0, 25.0), words, Font { size: 16, is_bold: true }),
+  ])
+}
+
+fn frame(x: F64, width: F64, sky: Str, scene: [Html]) -> Html {
+  origin = xy(0.0, 0.0)
+  backdrop: List<Html> = [
+    svg.rect(origin, width, 150.0, flat(sky)),
+    svg.rect(xy(0.0, 128.0), width, 22.0, flat("#c8e0a8")),
+  ]
+  svg.placed(xy(x, 38.0), [
+    svg.window(origin, width, 150.0, backdrop + scene),
+    svg.rect(origin, width, 150.0, pen(ink, 1.0)),
+  ])
+}
+
+fn caption(x: F64, words: Str) -> Html {
+  svg.text(xy(x, 207.0), words, Font { size: 15, anchor: :middle })
+}
+
+fn timer(minutes: Int) -> Html {
+  center = xy(151.0, 24.0)
+  sweep = List.filled_by(minutes + 1, minute => center.toward(F64(minute) * 6.0 - 90.0, 13.0))
+  Html.join([
+    svg.circle(center, 15.0, outlined(white)),
+    svg.polygon(sweep + [center], flat("#7d8892")),
+    svg.text(center.plus(0.0, 30.0), "{minutes} min", Font { size: 12, anchor: :middle }),
+  ])
+}
