@@ -34,3 +34,12 @@ test "each lost thing has a panel, where it's retrieved and then held" {
     expect panel.count(pictograms.draw(find.loss).text()) == 2
   }
 }
+
+test "the last panel is the tree's, where the missing thing is seen once and never held" {
+  seed = u64(each(0..12))
+  made = search.plan_for(seed)
+  drawn = panels.draw(made, Parent(seed))
+  expect drawn.size == 5
+  expect drawn[3].text().contains("At all times") == (made.finds.size == 3)
+  expect drawn[4].text().count(pictograms.draw(made.family.still_missing).text()) == 1
+}

@@ -14,6 +14,7 @@ pub const water = "#a5d6ea"
 pub const glass = "#d9eff2"
 pub const stone = "#dcdcd5"
 pub const mat = "#39434f"
+pub const lamplight = "#ffdf70"
 pub const padding = "#8fb8d8"
 
 pub fn draw(fixture: Fixture) -> Html {
@@ -65,7 +66,7 @@ fn house(fixture: Fixture) -> Html {
       parts.push(wall(foot.plus(-45, 0), foot.plus(45, 0), 205, outlined(colors.roof)))
       parts.push(wall(foot.plus(-26, 0, 115), foot.plus(26, 0, 115), 68, outlined(glass, 1.0)))
     } else {
-      pane = if is_home and bay == (door + 1) % bays { "#ffdf70" } else { glass }
+      pane = if is_home and bay == (door + 1) % bays { lamplight } else { glass }
       parts.push(wall(foot.plus(-62, 0, 95), foot.plus(62, 0, 95), 110, outlined(pane)))
       parts.push(wire([foot.plus(0, 0, 95), foot.plus(0, 0, 205)], pen(ink, 1.0)))
     }
@@ -264,12 +265,16 @@ fn doghouse(block: Block) -> Html {
 }
 
 pub fn tree(grown: Tree) -> Html {
-  (crown, radius) = (project(grown.crown), F64(grown.radius) * view.scale)
-  foot = grown.block().center()
-  outline = svg.ring(crown, radius - 5.0, 15)
   Html.join([
-    drum(foot, 17, grown.crown.z, outlined(bark)),
-    svg.scalloped(outline, outlined(dark_leaf)),
-    svg.scalloped(svg.ring(crown.plus(-8.0, -9.0), radius - 21.0, 11), flat(leaf)),
+    drum(grown.block().center(), 17, grown.crown.z, outlined(bark)),
+    foliage(project(grown.crown), F64(grown.radius) * view.scale),
+  ])
+}
+
+pub fn foliage(center: Pixel, radius: F64) -> Html {
+  lit_side = center.plus(-0.1 * radius, -0.1 * radius)
+  Html.join([
+    svg.scalloped(svg.ring(center, 0.92 * radius, 15), outlined(dark_leaf)),
+    svg.scalloped(svg.ring(lit_side, 0.7 * radius, 11), flat(leaf)),
   ])
 }

@@ -7,7 +7,9 @@ import ./pictograms
 import ./plan { Plan }
 import ./retrieval
 import ./svg { Font, flat, ink, outlined, pen, white, xy }
+import ./vignettes
 
+const dusk = "#9fa8cc"
 const panel_width = 385.0
 const frame_width = 178.0
 
@@ -28,7 +30,34 @@ pub fn draw(made: Plan, finder: Parent) -> List<Html> {
     parts.push(svg.placed(corner, find_panel(made, index, finder)))
   }
 
-  parts
+  if made.finds.size < pauses.size { parts.push(svg.placed(xy(397.0, 228.0), advice_panel())) }
+  parts + [svg.placed(xy(0.0, 456.0), tree_panel(made, finder))]
+}
+
+// This fills the fourth place when a small family has only three things to find.
+fn advice_panel() -> List<Html> {
+  [
+    border(panel_width),
+    svg.text(xy(12.0, 25.0), "At all times", Font { size: 16, is_bold: true }),
+    frame(11.0, frame_width, pauses[3].sky, vignettes.do_not_move()),
+    frame(196.0, frame_width, dusk, vignettes.light_on()),
+    caption(100.0, "Leave it where it is."),
+    caption(285.0, "Leave a light on."),
+  ]
+}
+
+fn tree_panel(made: Plan, finder: Parent) -> List<Html> {
+  loss = made.family.still_missing
+  [
+    border(782.0),
+    title(made.finds.size + 1, made.family, loss),
+    svg.text(xy(770.0, 25.0), "whereabouts unknown", Font { size: 14, anchor: :end }),
+    frame(11.0, 249.0, "#fdf3cf", vignettes.back_then(loss)),
+    frame(266.5, 249.0, "#c9d6e0", vignettes.today(loss)),
+    frame(522.0, 249.0, dusk, vignettes.empty_handed(finder)),
+    caption(135.5, "The tree was smaller then."),
+    caption(646.5, "Take as long as you need."),
+  ]
 }
 
 fn find_panel(made: Plan, index: Int, finder: Parent) -> List<Html> {
