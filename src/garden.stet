@@ -160,12 +160,15 @@ fn Garden.furnish(edit self, edit rng: Rng) {
 
 // Returns none if the yard is too full, and then it's better off without.
 fn Garden.find_room(self, edit rng: Rng, kind: Kind, left: Int, right: Int) -> Block? {
+  // An exit needs space for its sign, and the ground behind the tree can't be seen from the lane.
+  reserved = @exits.map(exit => Block.around(exit.beyond(330), 260, 200, 0))
+    + @exits.map(exit => exit.gap.widened(190))
+    + [@tree.block().widened(30), Block.around(@tree.crown.plus(-260, -520), 340, 520, 0)]
   for _ in 0..40 {
     x = rng.between(left + kind.width / 2, right - kind.width / 2)
     block = kind.block_at(at(x, rng.between(130 + kind.depth / 2, yard_depth)))
-    is_free = not @tree.block().overlaps(block.widened(30))
+    is_free = not reserved.any(other => other.overlaps(block))
       and not @fixtures.any(other => other.block.overlaps(block.widened(55)))
-      and not @exits.any(exit => exit.gap.overlaps(block.widened(190)))
     if is_free { return block }
   }
 

@@ -66,9 +66,13 @@ fn landmarks(yard: Garden) -> List<Patch> {
   }
 
   for fixture in yard.fixtures.filter(fixture => fixture.kind.stands_free()) {
-    patches.push(
-      square(project(fixture.block.center(fixture.block.top / 2)), F64(fixture.kind.depth) * 0.3)
-    )
+    (width, depth, top) = (F64(fixture.kind.width), F64(fixture.kind.depth), F64(fixture.kind.top))
+    center = project(fixture.block.center(fixture.block.top / 2))
+    patches.push(Patch {
+      center,
+      width: 0.4 * width + 0.15 * depth,
+      height: 0.25 * depth + 0.35 * top,
+    })
   }
 
   patches

@@ -10,6 +10,7 @@ import ./sight { Track }
 import ./space { Point, at }
 import ./view
 
+// The hardest families suit about one garden in a hundred, so no seed should come near this.
 const most_gardens = 20_000
 const tries_per_child = 250
 
@@ -55,11 +56,13 @@ fn propose(edit rng: Rng, owners: Family) -> Plan? {
 }
 
 fn seat_child(edit rng: Rng, owners: Family, child: Size, yard: Garden, seated: [Share]) -> Share? {
+  places = yard.fixtures.filter(fixture => fixture.kind.place is not none)
+  drawn = seated.flat_map(other => other.tracks(yard))
   for _ in 0..tries_per_child {
-    share = try_hollow(edit rng, owners, child, yard) else continue
+    share = try_hollow(edit rng, owners, child, yard, places) else continue
     if has_room(share, seated, yard)
         and flies_clear(share, yard)
-        and reads_well(share, seated, yard) {
+        and reads_well(share, drawn, yard) {
       return share
     }
   }
@@ -67,10 +70,15 @@ fn seat_child(edit rng: Rng, owners: Family, child: Size, yard: Garden, seated: 
   none
 }
 
-fn try_hollow(edit rng: Rng, owners: Family, child: Size, yard: Garden) -> Share? {
+fn try_hollow(
+  edit rng: Rng,
+  owners: Family,
+  child: Size,
+  yard: Garden,
+  places: [Fixture],
+) -> Share? {
   (seat, slope) = (dice.pick(edit rng, plan.seats()), rng.between(140, 290))
   start = seat.on(yard.mat)
-  places = yard.fixtures.filter(fixture => fixture.kind.place is not none)
   var finds = List<Find>(), over_tree: Arc? = none
   for loss in owners.losses.filter(loss => loss.child == child) {
     place = dice.pick(edit rng, places)
@@ -130,12 +138,8 @@ fn Share.tracks(self, yard: Garden) -> List<Track> {
   arcs.map(arc => Track(arc, yard))
 }
 
-fn reads_well(share: Share, seated: [Share], yard: Garden) -> Bool {
-  var drawn = seated.flat_map(other => other.tracks(yard))
-  for track in share.tracks(yard) {
-    if not track.is_in_view(yard) or drawn.any(other => track.tangles_with(other)) { return false }
-    drawn.push(track)
-  }
-
-  true
+fn reads_well(share: Share, drawn: [Track], yard: Garden) -> Bool {
+  tracks = share.tracks(yard)
+  if tracks is [first, second] and first.tangles_with(second) { return false }
+  tracks.all(track => track.is_in_view(yard) and not drawn.any(other => track.tangles_with(other)))
 }

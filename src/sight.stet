@@ -54,7 +54,7 @@ pub fn is_open(yard: Garden) -> Bool {
   sapling = project(yard.tree.back_then().crown)
   landmarks.all(point => not is_hidden(point, yard) and not is_against_crown(point, yard, 20.0))
     and furniture.all(
-      point => not is_against_crown(point, yard, 15.0) and project(point).distance(sapling) > 70.0
+      point => not is_against_crown(point, yard, 40.0) and project(point).distance(sapling) > 70.0
     )
 }
 
@@ -72,7 +72,9 @@ fn Track.seems_to_pierce(self, yard: Garden) -> Bool {
 // paper, and it has to stop near the crown's edge, or it would seem to pass in front.
 pub fn Track.is_in_view(self, yard: Garden) -> Bool {
   margin = if @is_stopped { -30.0 } else { 26.0 }
+  trunk = [40, 130, 220].map(z => project(yard.tree.block().center(z)))
   (@end.x - @dots[0].x).abs() >= 75.0
+    and not trunk.any(pixel => @comes_within(34.0, pixel))
     and not @seems_to_pierce(yard)
     and @dots.all(dot => view.is_in_frame(dot, 45.0))
     and @points.all(

@@ -11,7 +11,9 @@ pub fn xy(x: F64, y: F64) -> Pixel { Pixel { x, y } }
 
 pub fn Pixel.plus(self, x: F64, y: F64) -> Pixel { xy(@x + x, @y + y) }
 
-pub fn Pixel.distance(self, other: Pixel) -> F64 { (other.x - @x).hypot(other.y - @y) }
+pub fn Pixel.distance(self, other: Pixel) -> F64 {
+  ((other.x - @x).powi(2) + (other.y - @y).powi(2)).sqrt()
+}
 
 // Moves in a direction that's given in degrees, clockwise from the right.
 pub fn Pixel.toward(self, degrees: F64, distance: F64) -> Pixel {
