@@ -8,7 +8,9 @@ import ./view { project }
 
 pub const leaf = "#7fb069"
 pub const dark_leaf = "#5d9455"
-pub const wood = "#e3c79c"
+pub const privet = "#aec878"
+pub const dark_privet = "#8aab5c"
+const wood = "#e3c79c"
 pub const bark = "#96714f"
 pub const water = "#a5d6ea"
 pub const glass = "#d9eff2"
@@ -128,8 +130,8 @@ fn hedge(block: Block) -> Html {
   outline =
     leafy_edge([far_left, far_right, at(right, far), at(right, near), at(left, near), near_left])
   Html.join([
-    svg.scalloped(outline, flat(dark_leaf)),
-    svg.scalloped(leafy_edge([far_left, far_right, near_right, near_left]), flat(leaf)),
+    svg.scalloped(outline, flat(dark_privet)),
+    svg.scalloped(leafy_edge([far_left, far_right, near_right, near_left]), flat(privet)),
     svg.scalloped(outline, pen(ink)),
   ])
 }

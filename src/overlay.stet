@@ -79,13 +79,13 @@ fn exit_sign(exit: Exit, patch: Patch) -> Html {
 }
 
 // The tree as it was, as a dashed outline that stands on `foot`.
-pub fn ghost_tree(foot: Pixel, crown: Pixel, radius: F64) -> Html {
+fn ghost_tree(foot: Pixel, crown: Pixel, radius: F64) -> Html {
   trunk = [foot.plus(0.0, -2.0), crown]
   Html.join([
     svg.line(trunk, pen(white, 5.0)),
     svg.dashed([
       svg.line(trunk, pen(ink)),
-      svg.scalloped(svg.ring(crown, radius, 8), svg.outlined(white)),
+      svg.scalloped(svg.ring(crown, radius, 8), svg.outlined("#eef8dd")),
     ]),
   ])
 }

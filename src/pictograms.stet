@@ -4,7 +4,7 @@ import ./family { Belonging, Loss }
 import ./svg { flat, ink, outlined, pen, white }
 
 // None of these is green, which is for the exits.
-const child_colors: List<Text> = ["#e03a2f", "#1f6fd6", "#f29d0a", "#a53fb0"]
+const child_colors: List<Text> = ["#e03a2f", "#1f6fd6", "#e88a00", "#a53fb0"]
 
 pub fn color_of(child: Size) -> Text { child_colors[child] }
 
@@ -36,11 +36,12 @@ fn round(x: Int, y: Int, radius: F64) -> Text {
 fn pieces(belonging: Belonging) -> List<Piece> {
   match belonging {
     :sandal => [
-      :colored("M-21 9L-20-10H-14L-14 9Z"),
-      :colored("M-20-12Q-10-14-2-9L-3 9H-9L-8-5Q-14-7-20-6Z"),
-      :colored("M3 9L5-3Q12-3 16 2L17 9Z"),
-      :pale("M-23 8H19Q24 7 23 11Q22 15 16 15H-20Q-24 15-23 8Z"),
-      :pale("M-9-11h7v7h-7z"),
+      :pale(
+        "M-24 1C-24-9-14-8-7-8C4-9 6-13 14-12C28-10 27 11 12 12C3 13-2 9-9 9C-16 10-24 10-24 1Z"
+      ),
+      :colored("M-8-2H12V4H-8Z"),
+      :colored("M7-13H14Q19 0 14 13H7Q11 0 7-13ZM-12-11H-5Q-1 0-5 11H-12Q-8 0-12-11Z"),
+      :pale("M-11 3h8v6h-8zM-7 6v4"),
     ]
     :retainer => [
       :lines("M-15 10H-21C-24-26 24-26 21 10H15M-18-7l7 3M18-7l-7 3"),

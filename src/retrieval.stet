@@ -1,6 +1,6 @@
 // Draws the parent getting one thing back, in a frame that's 178 by 150 with its ground at y = 140.
 import markup
-import ./fixtures { bark, dark_leaf, glass, leaf, stone, water }
+import ./fixtures { bark, dark_leaf, glass, stone, water }
 import ./garden { Fixture }
 import ./parent { Parent }
 import ./pictograms
@@ -52,8 +52,8 @@ fn side_view(place: Fixture) -> List<Html> {
       svg.path("M96 72H166M119 55V140M143 55V140M96 106h23M143 106h23", pen(ink, 1.0)),
     ]
     :hedge => [
-      svg.scalloped(svg.ring(xy(140.0, 112.0), 42.0, 14), outlined(dark_leaf)),
-      svg.scalloped(svg.ring(xy(136.0, 104.0), 27.0, 9), flat(leaf)),
+      svg.scalloped(svg.ring(xy(140.0, 112.0), 42.0, 14), outlined(fixtures.dark_privet)),
+      svg.scalloped(svg.ring(xy(136.0, 104.0), 27.0, 9), flat(fixtures.privet)),
     ]
     :birdbath => [
       svg.path("M110 140Q122 134 120 96H132Q130 134 142 140Z", outlined(stone)),

@@ -10,7 +10,7 @@ import ./sight { Track }
 import ./space { Point, at }
 import ./view
 
-// The hardest families suit about one garden in a hundred, so no seed should come near this.
+// The hardest families suit about one garden in 200, so no seed should come near this.
 const most_gardens = 20_000
 const tries_per_child = 250
 
