@@ -166,7 +166,7 @@ fn Garden.find_room(self, edit rng: Rng, kind: Kind, left: Int, right: Int) -> B
     + [@tree.block().widened(30), Block.around(@tree.crown.plus(-260, -520), 340, 520, 0)]
   for _ in 0..40 {
     x = rng.between(left + kind.width / 2, right - kind.width / 2)
-    block = kind.block_at(at(x, rng.between(130 + kind.depth / 2, yard_depth)))
+    block = kind.block_at(at(x, rng.between(130, yard_depth - 150 - kind.depth) + kind.depth / 2))
     is_free = not reserved.any(other => other.overlaps(block))
       and not @fixtures.any(other => other.block.overlaps(block.widened(55)))
     if is_free { return block }

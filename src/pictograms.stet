@@ -36,12 +36,11 @@ fn round(x: Int, y: Int, radius: F64) -> Text {
 fn pieces(belonging: Belonging) -> List<Piece> {
   match belonging {
     :sandal => [
-      :pale(
-        "M-24 1C-24-9-14-8-7-8C4-9 6-13 14-12C28-10 27 11 12 12C3 13-2 9-9 9C-16 10-24 10-24 1Z"
+      :colored(
+        "M1 24C-9 24-8 14-7 7C-7 0-13-6-12-14C-10-29 11-26 12-11C13-3 9 2 9 9C10 16 10 24 1 24Z"
       ),
-      :colored("M-8-2H12V4H-8Z"),
-      :colored("M7-13H14Q19 0 14 13H7Q11 0 7-13ZM-12-11H-5Q-1 0-5 11H-12Q-8 0-12-11Z"),
-      :pale("M-11 3h8v6h-8zM-7 6v4"),
+      :pale("M-10 5Q-11-7-3-15Q10-8 12 5H7Q5-4-2-9Q-6-3-5 5Z"),
+      :dark(round(-3, -15, 2.0)),
     ]
     :retainer => [
       :lines("M-15 10H-21C-24-26 24-26 21 10H15M-18-7l7 3M18-7l-7 3"),
