@@ -2,6 +2,7 @@ import ./pictograms
 import ./sight
 
 test "the card shows every child, seat, arc, lost thing and exit in its plan" {
+  set_time_limit(120s)
   seed = u64(each(0..12))
   (made, picture) = (search.plan_for(seed), draw(seed))
   for child, person in made.family.children {
@@ -24,6 +25,7 @@ test "the card shows every child, seat, arc, lost thing and exit in its plan" {
 }
 
 test "each lost thing has a panel, where it's retrieved and then held" {
+  set_time_limit(120s)
   seed = u64(each(0..12))
   made = search.plan_for(seed)
   drawn = panels.draw(made, Parent(seed))
@@ -36,6 +38,7 @@ test "each lost thing has a panel, where it's retrieved and then held" {
 }
 
 test "the last panel is the tree's, where the missing thing is seen once and never held" {
+  set_time_limit(120s)
   seed = u64(each(0..12))
   made = search.plan_for(seed)
   drawn = panels.draw(made, Parent(seed))

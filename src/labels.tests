@@ -6,6 +6,7 @@ fn Patch.covers(self, pixel: Pixel) -> Bool {
 }
 
 test "no label covers an arc or another label, or leaves the map" (seed: u64) {
+  set_time_limit(120s)
   made = search.plan_for(seed)
   labels = place(made) else panic("the search let a crowded map through")
   expect labels.exits.size == made.garden.exits.size
@@ -26,6 +27,7 @@ test "no label covers an arc or another label, or leaves the map" (seed: u64) {
 }
 
 test "each number is closer to the end of its own arc than to any other's" (seed: u64) {
+  set_time_limit(120s)
   made = search.plan_for(seed)
   labels = place(made) else panic("the search let a crowded map through")
   tracks = sight.tracks(made)

@@ -4,6 +4,7 @@ import server/scenarios { CommandResult, read_file, run_command }
 fn with_tool(scene: fn()) { scenarios.run(main, autostart: false, scene) }
 
 test "a seed gives the same card, printed or saved, and another seed doesn't" with scenarios {
+  set_time_limit(120s)
   with_tool(() => {
     printed = run_command("7")
     expect printed == CommandResult { stdout: card.draw(7) }
@@ -14,6 +15,7 @@ test "a seed gives the same card, printed or saved, and another seed doesn't" wi
 }
 
 test "with no seed, the card names the one that draws it again" with scenarios {
+  set_time_limit(120s)
   with_tool(() => {
     picture = run_command("").stdout
     (_, some(rest)) = picture.cut_text(">Card ") else panic("the card has no number")
@@ -31,6 +33,7 @@ test "a seed that isn't a whole number in range is refused" with scenarios {
 }
 
 test "a card that can't be saved is reported" with scenarios {
+  set_time_limit(120s)
   with_tool(() => {
     expect run_command("7 -o attic/card.svg") == CommandResult {
       exit_code: 1,

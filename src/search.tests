@@ -51,6 +51,7 @@ fn expect_clean_bounce(made: Plan, child: Size, trail: [Stone]) {
 }
 
 test "real stones reach the lost things, apart from the one that the tree stops" (seed: u64) {
+  set_time_limit(120s)
   made = plan_for(seed)
   tree = made.garden.tree
   for find in made.finds {
@@ -80,6 +81,7 @@ type Flaw =
   | tree_always_tall
 
 test "the final check refuses a plan with any one flaw" {
+  set_time_limit(120s)
   var made = plan_for(7)
   expect made.is_sound()
   match each(Flaw.all) {

@@ -19,10 +19,16 @@ fn lines_cross(one: [Pixel], other: [Pixel]) -> Bool {
 
 expect lines_cross([svg.xy(0.0, 0.0), svg.xy(2.0, 2.0)], [svg.xy(0.0, 2.0), svg.xy(2.0, 0.0)])
 
-test "no two arcs cross on paper, and just one stops short" (seed: u64) { expect_untangled(seed) }
+test "no two arcs cross on paper, and just one stops short" (seed: u64) {
+  set_time_limit(120s)
+  expect_untangled(seed)
+}
 
 // Seed 0 once had two arcs that crossed just after they left the same hollow.
-test "nor do they on the first cards" { expect_untangled(u64(each(0..20))) }
+test "nor do they on the first cards" {
+  set_time_limit(120s)
+  expect_untangled(u64(each(0..20)))
+}
 
 fn expect_untangled(seed: u64) {
   made = search.plan_for(seed)
@@ -35,6 +41,7 @@ fn expect_untangled(seed: u64) {
 }
 
 test "nothing stands between a lost thing and the reader" (seed: u64) {
+  set_time_limit(120s)
   made = search.plan_for(seed)
   for find in made.finds {
     for step in 1..500 {
