@@ -119,7 +119,7 @@ fn pieces(belonging: Belonging) -> List<Piece> {
       :colored("M17-23H7L-5 2H5Z"),
       :colored("M-17-23H-7L5 2H-5Z"),
       :pale(round(0, 11, 12.0)),
-      :lines("M-3 5H3L-1 10C7 9 4 20-4 16"),
+      :colored("M0 3L2.4 8L8 8.6L3.8 12.4L5 18L0 15L-5 18L-3.8 12.4L-8 8.6L-2.4 8Z"),
     ]
     :sock => [
       :colored("M-15-22H3V2L17 10C24 17 16 26 8 22L-11 13Q-16 10-15 3Z"),
