@@ -16,3 +16,15 @@
 5. I can read the map: nothing hides an arc or a lost thing, and no label covers another, or an arc.
 6. Every exit is a real gap in the fence, and every year fits the children's ages.
 7. The same seed always gives the same card.
+
+## Other rules
+- A family has two, three or four children. Two have three things to find, and the others have four.
+- No belonging, and no kind of landing place, appears twice on a card.
+- Hail rebounds at 14 m/s at most, and comes down on a lost thing at 45 degrees or steeper.
+- Two arcs from one hollow may share their first dots, but then they part and stay apart.
+- Lost things are numbered from left to right, and the tree comes last. They're drawn larger than life.
+- What went over the tree is named in the last panel, but the card never shows where it landed.
+- A yard has two or three exits, each last used in a different year.
+- Things are lost between the ages of 6 and 15, and children move away at 18. No year is after 2021,
+  and none depends on today's date.
+- `--out` replaces a file that's already there.
