@@ -104,11 +104,16 @@ proof fn never_sags(arc: Arc, first: Tick, tick: Tick, last: Tick) {
   require first <= tick <= last
   claim arc.scaled_z(tick) >= min(arc.scaled_z(first), arc.scaled_z(last))
 
-  // The average slope between two ticks only falls as they get later.
   spec early_slope = arc.climb() * ticks - 4 * arc.rise * (first + tick)
   spec late_slope = arc.climb() * ticks - 4 * arc.rise * (tick + last)
+
+  // These are the average slopes before the tick,
   prove arc.scaled_z(tick) - arc.scaled_z(first) == (tick - first) * early_slope
+
+  // and after it.
   prove arc.scaled_z(last) - arc.scaled_z(tick) == (last - tick) * late_slope
+
+  // The slope only falls, so the stone either rose to get here or falls from here.
   prove early_slope >= late_slope
   prove if early_slope >= 0 { (tick - first) * early_slope >= 0 }
   prove if late_slope <= 0 { (last - tick) * late_slope <= 0 }
