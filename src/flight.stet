@@ -36,16 +36,59 @@ pub fn Arc.is_believable(self) -> Bool {
   0 < reach <= fall and is_slow_enough
 }
 
-// These three are exact: x and y are multiplied by `ticks`, and z by its square.
-fn Arc.scaled_x(self, tick: Tick) -> Int { @from.x * ticks + (@to.x - @from.x) * tick }
+// Where the stone really is, as the claims see it. x and y are multiplied by `ticks`, and z by its
+// square. These share nothing with the code, and `obeys_newton` shows that they describe a flight.
+pub spec fn true_x(arc: Arc, tick: Int) -> Int { arc.from.x * (ticks - tick) + arc.to.x * tick }
 
-fn Arc.scaled_y(self, tick: Tick) -> Int { @from.y * ticks + (@to.y - @from.y) * tick }
+pub spec fn true_y(arc: Arc, tick: Int) -> Int { arc.from.y * (ticks - tick) + arc.to.y * tick }
+
+pub spec fn true_z(arc: Arc, tick: Int) -> Int {
+  (arc.from.z * (ticks - tick) + arc.to.z * tick) * ticks
+    + arc.rise * (ticks * ticks)
+    - arc.rise * (2 * tick - ticks) * (2 * tick - ticks)
+}
+
+// Only one path has these two ends, keeps its pace over the ground, and is pulled down this much
+// in every tick.
+pub proof fn obeys_newton(arc: Arc, tick: Tick) {
+  claim true_x(arc, 0) == arc.from.x * ticks and true_x(arc, ticks) == arc.to.x * ticks
+  claim true_y(arc, 0) == arc.from.y * ticks and true_y(arc, ticks) == arc.to.y * ticks
+  claim true_z(arc, 0) == arc.from.z * ticks * ticks
+  claim true_z(arc, ticks) == arc.to.z * ticks * ticks
+  claim true_x(arc, tick + 1) - true_x(arc, tick) == true_x(arc, tick) - true_x(arc, tick - 1)
+  claim true_y(arc, tick + 1) - true_y(arc, tick) == true_y(arc, tick) - true_y(arc, tick - 1)
+  claim true_z(arc, tick + 1) - true_z(arc, tick)
+    == true_z(arc, tick) - true_z(arc, tick - 1) - 8 * arc.rise
+}
+
+// These three are exact: x and y are multiplied by `ticks`, and z by its square.
+fn Arc.scaled_x(self, tick: Tick) -> Int {
+  claim result == true_x(self, tick)
+
+  @from.x * ticks + (@to.x - @from.x) * tick
+}
+
+fn Arc.scaled_y(self, tick: Tick) -> Int {
+  claim result == true_y(self, tick)
+
+  @from.y * ticks + (@to.y - @from.y) * tick
+}
 
 fn Arc.scaled_z(self, tick: Tick) -> Int {
+  claim result == true_z(self, tick)
+
   (@from.z * ticks + (@to.z - @from.z) * tick) * ticks + 4 * @rise * tick * (ticks - tick)
 }
 
+// Whether the point is less than a centimeter from the stone, along each axis.
+pub spec fn is_at(arc: Arc, tick: Int, point: Point) -> Bool {
+  (point.x * ticks - true_x(arc, tick)).abs() < ticks
+    and (point.y * ticks - true_y(arc, tick)).abs() < ticks
+    and (point.z * ticks * ticks - true_z(arc, tick)).abs() < ticks * ticks
+}
+
 pub fn Arc.position(self, tick: Tick) -> Point {
+  claim is_at(self, tick, result)
   claim if tick == 0 { result == @from }
   claim if tick == ticks { result == @to }
 
@@ -54,9 +97,9 @@ pub fn Arc.position(self, tick: Tick) -> Point {
 
 // Whether the stone is over the block's ground, and below its top.
 spec fn is_inside(arc: Arc, tick: Tick, block: Block) -> Bool {
-  block.left * ticks <= arc.scaled_x(tick) <= block.right * ticks
-    and block.far * ticks <= arc.scaled_y(tick) <= block.near * ticks
-    and arc.scaled_z(tick) < block.top * ticks * ticks
+  block.left * ticks <= true_x(arc, tick) <= block.right * ticks
+    and block.far * ticks <= true_y(arc, tick) <= block.near * ticks
+    and true_z(arc, tick) < block.top * ticks * ticks
 }
 
 pub spec fn never_hits(arc: Arc, block: Block) -> Bool {
@@ -65,8 +108,18 @@ pub spec fn never_hits(arc: Arc, block: Block) -> Bool {
 
 // Whether both ends of one span of the flight are past the same face of the block. An arc never
 // sags, so the rest of the span is past that face too.
+spec fn ends_are_past(arc: Arc, span: Int, block: Block) -> Bool {
+  (first, last) = (span * span_ticks, (span + 1) * span_ticks)
+  max(true_x(arc, first), true_x(arc, last)) < block.left * ticks
+    or min(true_x(arc, first), true_x(arc, last)) > block.right * ticks
+    or max(true_y(arc, first), true_y(arc, last)) < block.far * ticks
+    or min(true_y(arc, first), true_y(arc, last)) > block.near * ticks
+    or min(true_z(arc, first), true_z(arc, last)) >= block.top * ticks * ticks
+}
+
 fn Arc.span_misses(self, span: Int, block: Block) -> Bool {
   require 0 <= span < spans
+  claim result == ends_are_past(self, span, block)
 
   (first, last) = (span * span_ticks, (span + 1) * span_ticks)
   max(@scaled_x(first), @scaled_x(last)) < block.left * ticks
@@ -81,7 +134,7 @@ pub fn Arc.clears(self, block: Block) -> Bool {
   claim if result { never_hits(self, block) }
 
   for span in 0..spans {
-    invariant every done in 0..span { @span_misses(done, block) }
+    invariant every done in 0..span { ends_are_past(self, done, block) }
 
     if not @span_misses(span, block) { return false }
   }
@@ -95,23 +148,24 @@ pub fn Arc.clears(self, block: Block) -> Bool {
 
 proof fn span_covers(arc: Arc, span: Int, tick: Tick, block: Block) {
   require 0 <= span < spans and span * span_ticks <= tick <= (span + 1) * span_ticks
-  claim if arc.span_misses(span, block) { not is_inside(arc, tick, block) }
+  claim if ends_are_past(arc, span, block) { not is_inside(arc, tick, block) }
 
   never_sags(arc, span * span_ticks, tick, (span + 1) * span_ticks)
 }
 
 proof fn never_sags(arc: Arc, first: Tick, tick: Tick, last: Tick) {
   require first <= tick <= last
-  claim arc.scaled_z(tick) >= min(arc.scaled_z(first), arc.scaled_z(last))
+  claim true_z(arc, tick) >= min(true_z(arc, first), true_z(arc, last))
 
-  spec early_slope = arc.climb() * ticks - 4 * arc.rise * (first + tick)
-  spec late_slope = arc.climb() * ticks - 4 * arc.rise * (tick + last)
+  spec climb = arc.to.z - arc.from.z + 4 * arc.rise
+  spec early_slope = climb * ticks - 4 * arc.rise * (first + tick)
+  spec late_slope = climb * ticks - 4 * arc.rise * (tick + last)
 
   // These are the average slopes before the tick,
-  prove arc.scaled_z(tick) - arc.scaled_z(first) == (tick - first) * early_slope
+  prove true_z(arc, tick) - true_z(arc, first) == (tick - first) * early_slope
 
   // and after it.
-  prove arc.scaled_z(last) - arc.scaled_z(tick) == (last - tick) * late_slope
+  prove true_z(arc, last) - true_z(arc, tick) == (last - tick) * late_slope
 
   // The slope only falls, so the stone either rose to get here or falls from here.
   prove early_slope >= late_slope
