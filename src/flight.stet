@@ -28,12 +28,21 @@ fn Arc.climb(self) -> Int { @to.z - @from.z + 4 * @rise }
 
 // Whether hail could rebound this fast, and is falling at 45 degrees or more when it lands.
 pub fn Arc.is_believable(self) -> Bool {
-  reach = @from.ground_distance(@to)
+  claim result == (is_within_rebound(self) and lands_steeply(self))
+
+  @could_cover((@to.x - @from.x).pow(2) + (@to.y - @from.y).pow(2))
+}
+
+// The same, with the distance rounded down, which lets through an arc that's just over a limit. The
+// search tries hollows by this, and making it exact would give one seed in 70 a different card.
+pub fn Arc.is_roughly_believable(self) -> Bool { @could_cover(@from.ground_distance(@to).pow(2)) }
+
+fn Arc.could_cover(self, reach_squared: Int) -> Bool {
   fall = 8 * @rise - @climb()
 
   // The square of the flight's time is 8 * rise / gravity.
-  is_slow_enough = gravity * (reach.pow(2) + @climb().pow(2)) <= 8 * @rise * fastest_rebound.pow(2)
-  0 < reach <= fall and is_slow_enough
+  is_slow_enough = gravity * (reach_squared + @climb().pow(2)) <= 8 * @rise * fastest_rebound.pow(2)
+  fall > 0 and 0 < reach_squared <= fall.pow(2) and is_slow_enough
 }
 
 // Where the stone really is, as the claims see it. x and y are multiplied by `ticks`, and z by its
@@ -59,6 +68,29 @@ pub proof fn obeys_newton(arc: Arc, tick: Tick) {
   claim true_y(arc, tick + 1) - true_y(arc, tick) == true_y(arc, tick) - true_y(arc, tick - 1)
   claim true_z(arc, tick + 1) - true_z(arc, tick)
     == true_z(arc, tick) - true_z(arc, tick - 1) - 8 * arc.rise
+}
+
+// How far the stone would rise in a whole flight, if it kept the speed that it has at this tick.
+pub spec fn upward_pace(arc: Arc, tick: Int) -> Int {
+  (true_z(arc, tick + 1) - true_z(arc, tick - 1)) / (2 * ticks)
+}
+
+pub spec fn squared_reach(arc: Arc) -> Int {
+  (arc.to.x - arc.from.x) * (arc.to.x - arc.from.x)
+    + (arc.to.y - arc.from.y) * (arc.to.y - arc.from.y)
+}
+
+// Whether it leaves at 14 m/s at most. A pull of 8 * rise in a flight is 981 cm/s², which gives the
+// flight's time.
+pub spec fn is_within_rebound(arc: Arc) -> Bool {
+  981 * (squared_reach(arc) + upward_pace(arc, 0) * upward_pace(arc, 0))
+    <= 1400 * 1400 * 8 * arc.rise
+}
+
+// Whether it gets somewhere, and is coming down at 45 degrees or more when it does.
+pub spec fn lands_steeply(arc: Arc) -> Bool {
+  upward_pace(arc, ticks) < 0
+    and 0 < squared_reach(arc) <= upward_pace(arc, ticks) * upward_pace(arc, ticks)
 }
 
 // These three are exact: x and y are multiplied by `ticks`, and z by its square.

@@ -17,6 +17,11 @@ test "the longest bounce is the textbook's v²/g, which is 19.98 m" {
   expect not Arc { from: lob.from, to: at(2000, 0), rise: 500 }.is_believable()
 }
 
+// Card 3223 once had this arc, which comes down at 44.95 degrees.
+test "an arc that's only just too shallow isn't believable" {
+  expect not Arc { from: at(544, 482, 85), to: at(905, 238, 250), rise: 150 }.is_believable()
+}
+
 test "an arc clears a low fence, and one that it doesn't cross" {
   expect lob.clears(fence(500, 390))
   expect lob.clears(fence(each(-20, 1020), 900))

@@ -40,7 +40,6 @@ const scatter = 18.0
 pub fn Hollow.throws(self, arc: Arc, mat: Point) -> Bool {
   flight.launch(@seat.on(mat), arc.to, @slope) == arc
     and space.turn(@bearing, arc.from.bearing(arc.to)).abs() <= scatter
-    and arc.is_believable()
 }
 
 pub data Find { loss: Loss, arc: Arc, place: Fixture }
@@ -105,7 +104,9 @@ pub fn is_outgrown(arc: Arc, yard: Garden) -> Bool {
 }
 
 fn Plan.has_thrown(self, loss: Loss, arc: Arc) -> Bool {
-  @hollows.get(loss.child) is some(hollow) and hollow.throws(arc, @garden.mat)
+  @hollows.get(loss.child) is some(hollow)
+    and hollow.throws(arc, @garden.mat)
+    and arc.is_believable()
 }
 
 fn Plan.has_find_for_everyone(self) -> Bool {

@@ -95,7 +95,10 @@ fn try_hollow(
   // The hollow leans midway between its one or two arcs.
   (first, last) = (start.bearing(arcs[0].to), start.bearing(arcs[arcs.size - 1].to))
   hollow = Hollow { seat, bearing: first + space.turn(first, last) / 2.0, slope }
-  if not arcs.all(arc => hollow.throws(arc, yard.mat)) { return none }
+  if not arcs.all(arc => hollow.throws(arc, yard.mat) and arc.is_roughly_believable()) {
+    return none
+  }
+
   Share { child, hollow, finds, over_tree }
 }
 

@@ -71,6 +71,25 @@ test "real stones reach the lost things, apart from the one that the tree stops"
   for loss in made.family.losses { expect made.finds.any(find => find.loss == loss) }
 }
 
+test "the seeds that once had an arc just under 45 degrees don't any more" {
+  set_time_limit(120s)
+  for find in plan_for(each(872, 3223)).finds {
+    Arc { from, to, rise } = find.arc
+    expect F64(to.x - from.x).hypot(F64(to.y - from.y)) <= F64(4 * rise - (to.z - from.z))
+  }
+}
+
+// Someone may have noted the number at the foot of their card.
+test "a seed keeps its family, and its landing places" {
+  set_time_limit(120s)
+  made = plan_for(7)
+  expect made.family.address == "62 Reservoir Road"
+  expect made.finds.map(find => (find.loss.belonging, find.place.kind))
+    == [(:radio, :doghouse), (:medal, :shed), (:watch, :hedge), (:sandal, :gutter)]
+  expect plan_for(70).finds.map(find => find.arc.to)
+    == [at(-820, 12, 275), at(-280, 239, 115), at(491, 1300, 135), at(951, 594, 110)]
+}
+
 type Flaw =
   | child_left_out
   | shared_seat
