@@ -19,6 +19,8 @@ pub data Arc { from: Point, to: Point, rise: Size }
 // Returns the arc that leaves `from` with this slope, in percent, and reaches `to`, if there is
 // one.
 pub fn launch(from: Point, to: Point, slope: Int) -> Arc? {
+  claim if result is some(arc) { arc.from == from and arc.to == to and leaves_at(arc, slope) }
+
   climb = from.ground_distance(to) * slope / 100
   Arc { from, to, rise: try Size.of((climb - (to.z - from.z)) / 4) }
 }
@@ -78,6 +80,13 @@ pub spec fn upward_pace(arc: Arc, tick: Int) -> Int {
 pub spec fn squared_reach(arc: Arc) -> Int {
   (arc.to.x - arc.from.x) * (arc.to.x - arc.from.x)
     + (arc.to.y - arc.from.y) * (arc.to.y - arc.from.y)
+}
+
+// Whether it leaves with this slope, in percent, to within 4 cm over its reach in whole
+// centimeters.
+pub spec fn leaves_at(arc: Arc, slope: Int) -> Bool {
+  reach = arc.from.ground_distance(arc.to)
+  (100 * upward_pace(arc, 0) - reach * slope).abs() < 400
 }
 
 // Whether it leaves at 14 m/s at most. A pull of 8 * rise in a flight is 981 cm/s², which gives the

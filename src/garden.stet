@@ -39,10 +39,17 @@ pub fn Fixture.is_next_door(self) -> Bool { @block.right < 0 or @block.left > ya
 pub data Tree { crown: Point, radius: Int, old_height: Int }
 
 pub fn Tree.block(self) -> Block {
+  claim result.left == @crown.x - @radius and result.right == @crown.x + @radius
+  claim result.far == @crown.y - @radius and result.near == @crown.y + @radius
+  claim result.top == @crown.z + @radius
+
   Block.around(@crown, 2 * @radius, 2 * @radius, @crown.z + @radius)
 }
 
 pub fn Tree.back_then(self) -> Tree {
+  claim result.crown.x == @crown.x and result.crown.y == @crown.y
+  claim result.crown.z + result.radius == @old_height
+
   radius = @old_height / 4
   Tree { crown: at(@crown.x, @crown.y, @old_height - radius), radius, old_height: @old_height }
 }

@@ -2,7 +2,7 @@
 import ./family { Family, Loss }
 import ./flight { Arc, Tick, never_hits }
 import ./garden { Fixture, Garden, Tree }
-import ./space { Point }
+import ./space { Point, squared_distance }
 
 // The mat has five rows, counted from the house, and an aisle between seats B and C.
 pub table Column | letter: Str | x: Int {
@@ -18,6 +18,13 @@ pub data Seat { row: Row, column: Column }
 pub fn Seat.label(self) -> Text { "{@row}{@column.letter}" }
 
 pub fn Seat.on(self, mat: Point) -> Point { mat.plus(@column.x, (@row - 3) * 62) }
+
+// A hollow is 60 cm across on the map, so two seats' hollows never touch.
+pub proof fn seats_are_apart(one: Seat, other: Seat, mat: Point) {
+  claim if one != other { squared_distance(one.on(mat), other.on(mat)) > 60 * 60 }
+  claim one.on(mat).z == mat.z
+  claim squared_distance(mat, one.on(mat)) < garden.mat_radius * garden.mat_radius
+}
 
 // The mat is round, so its first and last rows have no outer seats.
 pub fn seats() -> List<Seat> {
@@ -37,7 +44,16 @@ pub data Hollow { seat: Seat, bearing: F64, slope: Int }
 
 const scatter = 18.0
 
+// Whether the arc starts in this hollow, and leaves the way that it leans.
+pub spec fn comes_from(arc: Arc, hollow: Hollow, mat: Point) -> Bool {
+  arc.from == hollow.seat.on(mat)
+    and flight.leaves_at(arc, hollow.slope)
+    and space.turn(hollow.bearing, arc.from.bearing(arc.to)).abs() <= 18.0
+}
+
 pub fn Hollow.throws(self, arc: Arc, mat: Point) -> Bool {
+  claim if result { comes_from(arc, self, mat) }
+
   flight.launch(@seat.on(mat), arc.to, @slope) == arc
     and space.turn(@bearing, arc.from.bearing(arc.to)).abs() <= scatter
 }
@@ -52,9 +68,24 @@ pub data Plan {
   over_tree: Arc,         // the whole flight of what's still missing, as it went at the time
 }
 
+// Whether the stone is in the crown at this tick, or less than a centimeter from it.
+pub spec fn touches(arc: Arc, tick: Tick, tree: Tree) -> Bool {
+  tree.radius >= 0
+    and squared_distance(arc.position(tick), tree.crown) < (tree.radius + 1) * (tree.radius + 1)
+}
+
 // Returns when a stone on this arc first touches the tree's crown, if it does.
 pub fn strike(arc: Arc, tree: Tree) -> Tick? {
+  claim if result is some(tick) { touches(arc, tick, tree) }
+  claim every tick in 0..(result else flight.ticks + 1) {
+    if tick % 16 == 0 { not touches(arc, tick, tree) }
+  }
+
   for tick in 0..=flight.ticks by 16 {
+    invariant every done in 0..tick {
+      if done % 16 == 0 { not touches(arc, done, tree) }
+    }
+
     if arc.position(tick).distance(tree.crown) <= tree.radius { return tick }
   }
 
@@ -103,40 +134,85 @@ pub fn is_outgrown(arc: Arc, yard: Garden) -> Bool {
     and clears_fixtures(arc, yard)
 }
 
+// Whether the arc is a bounce that hail could make, from the hollow of the child who lost this.
+pub spec fn is_bounce_of(plan: Plan, loss: Loss, arc: Arc) -> Bool {
+  plan.hollows.get(loss.child) is some(hollow)
+    and comes_from(arc, hollow, plan.garden.mat)
+    and flight.is_within_rebound(arc)
+    and flight.lands_steeply(arc)
+}
+
 fn Plan.has_thrown(self, loss: Loss, arc: Arc) -> Bool {
+  claim if result { is_bounce_of(self, loss, arc) }
+
   @hollows.get(loss.child) is some(hollow)
     and hollow.throws(arc, @garden.mat)
     and arc.is_believable()
 }
 
-fn Plan.has_find_for_everyone(self) -> Bool {
-  every child in 0..@family.children.size { @finds.any(find => find.loss.child == child) }
-}
+fn Plan.provides_for_everyone(self) -> Bool {
+  claim result == nobody_is_left_out(self)
 
-fn Plan.has_seat_for_everyone(self) -> Bool {
   @hollows.size == @family.children.size
-    and Set.of(@hollows.map(hollow => hollow.seat)).size == @hollows.size
+    and (every child in 0..@hollows.size {
+      @finds.any(find => find.loss.child == child)
+        and (every elder in 0..child { @hollows[elder].seat != @hollows[child].seat })
+    })
 }
 
-pub spec fn keeps_promises(plan: Plan) -> Bool {
-  (every find in plan.finds {
-    misses_fixtures(find.arc, plan.garden) and never_hits(find.arc, plan.garden.tree.block())
-  })
-    and (every find in plan.finds { find.is_on_top() and plan.garden.fixtures.has(find.place) })
-    and misses_fixtures(plan.over_tree, plan.garden)
-    and never_hits(plan.over_tree, plan.garden.tree.back_then().block())
-    and (every child in 0..plan.family.children.size {
-      plan.finds.any(find => find.loss.child == child)
+// Rule 1 in NOTES.md.
+pub spec fn bounces_are_believable(plan: Plan) -> Bool {
+  is_bounce_of(plan, plan.family.still_missing, plan.over_tree)
+    and (every find in plan.finds { is_bounce_of(plan, find.loss, find.arc) })
+    and (every find in plan.finds {
+      plan.garden.fixtures.has(find.place)
+        and find.place.block.left < find.arc.to.x < find.place.block.right
+        and find.place.block.far < find.arc.to.y < find.place.block.near
+        and find.arc.to.z == find.place.block.top
+    })
+}
+
+// Rule 2.
+pub spec fn nothing_is_pierced(plan: Plan) -> Bool {
+  misses_fixtures(plan.over_tree, plan.garden)
+    and (every find in plan.finds {
+      misses_fixtures(find.arc, plan.garden) and never_hits(find.arc, plan.garden.tree.block())
+    })
+}
+
+// Rule 3.
+pub spec fn tree_stops_just_one(plan: Plan) -> Bool {
+  tree = plan.garden.tree
+  strike(plan.over_tree, tree) is some(tick)
+    and tick < flight.ticks
+    and touches(plan.over_tree, tick, tree)
+    and never_hits(plan.over_tree, tree.back_then().block())
+    and (every find in plan.finds { strike(find.arc, tree) is none })
+}
+
+// Rule 4.
+pub spec fn nobody_is_left_out(plan: Plan) -> Bool {
+  count = plan.family.children.size
+  plan.hollows.size == count
+    and (every child in 0..count { plan.finds.any(find => find.loss.child == child) })
+    and (every child in 0..count {
+      every other in 0..count {
+        child == other or plan.hollows[child].seat != plan.hollows[other].seat
+      }
     })
 }
 
 pub fn Plan.is_sound(self) -> Bool {
-  claim if result { keeps_promises(self) }
+  claim if result { bounces_are_believable(self) }
+  claim if result { nothing_is_pierced(self) }
+  claim if result { tree_stops_just_one(self) }
+  claim if result { nobody_is_left_out(self) }
 
-  @has_seat_for_everyone()
-    and @has_find_for_everyone()
+  @provides_for_everyone()
     and @finds.all(find => @has_thrown(find.loss, find.arc))
     and @finds.all(find => find.arrives(@garden))
+    // An arc can miss the tree's block by so little that `strike`, which rounds, still stops it.
+    and @finds.all(find => strike(find.arc, @garden.tree) is none)
     and @has_thrown(@family.still_missing, @over_tree)
     and is_outgrown(@over_tree, @garden)
 }

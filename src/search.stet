@@ -17,7 +17,10 @@ const tries_per_child = 250
 pub data NoGarden {}
 
 pub fn plan_for(seed: u64) -> Plan {
-  claim if succeeds { plan.keeps_promises(result) }
+  claim if succeeds { plan.bounces_are_believable(result) }
+  claim if succeeds { plan.nothing_is_pierced(result) }
+  claim if succeeds { plan.tree_stops_just_one(result) }
+  claim if succeeds { plan.nobody_is_left_out(result) }
 
   var rng = random.new(seed)
   owners = family.imagine(edit rng)

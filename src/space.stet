@@ -7,11 +7,24 @@ pub fn at(x: Int, y: Int, z: Int = 0) -> Point { Point { x, y, z } }
 
 pub fn Point.plus(self, x: Int, y: Int, z: Int = 0) -> Point { at(@x + x, @y + y, @z + z) }
 
+pub spec fn squared_distance(one: Point, other: Point) -> Int {
+  (x, y, z) = (other.x - one.x, other.y - one.y, other.z - one.z)
+  x * x + y * y + z * z
+}
+
 pub fn Point.distance(self, other: Point) -> Int {
+  claim result >= 0
+    and result * result <= squared_distance(self, other) < (result + 1) * (result + 1)
+
   ((other.x - @x).pow(2) + (other.y - @y).pow(2) + (other.z - @z).pow(2)).isqrt()
 }
 
-pub fn Point.ground_distance(self, other: Point) -> Int { @distance(at(other.x, other.y, @z)) }
+pub fn Point.ground_distance(self, other: Point) -> Int {
+  spec squared = (other.x - @x) * (other.x - @x) + (other.y - @y) * (other.y - @y)
+  claim result >= 0 and result * result <= squared < (result + 1) * (result + 1)
+
+  @distance(at(other.x, other.y, @z))
+}
 
 // Returns the direction to `other` along the ground, in degrees from the x axis toward the y axis.
 pub fn Point.bearing(self, other: Point) -> F64 {
