@@ -53,10 +53,26 @@ pub fn Family.last_bounce(self) -> Int { @children[@children.size - 1].born + 15
 // A map has room for this many arcs. Six can seldom leave one mat without crossing.
 pub const most_losses = 5
 
+// Whether the thing was lost by one of these children, between the ages of 6 and 15.
+spec fn is_in_childhood(loss: Loss, children: [Child]) -> Bool {
+  loss.child < children.size and 6 <= loss.year - children[loss.child].born <= 15
+}
+
+pub spec fn years_fit(family: Family) -> Bool {
+  is_in_childhood(family.still_missing, family.children)
+    and (every loss in family.losses { is_in_childhood(loss, family.children) })
+    and (every child in family.children { child.born + 18 <= 2021 })
+}
+
 pub fn imagine(edit rng: Rng) -> Family {
+  claim 2 <= result.children.size <= 4 and years_fit(result)
+
   count = dice.pick(edit rng, [2, 3, 3, 3, 4])
   var children = List<Child>(), born = rng.between(1986, 1994)
-  for name in dice.shuffled(edit rng, names)[..count] {
+  for index, name in dice.shuffled(edit rng, names)[..count] {
+    invariant children.size == index and born <= 1994 + 3 * index
+    invariant every child in children { child.born <= 2003 }
+
     children.push(Child { name, born })
     born += rng.between(2, 3)
   }
@@ -68,6 +84,8 @@ pub fn imagine(edit rng: Rng) -> Family {
   belongings = dice.shuffled(edit rng, Belonging.all)
   var losses = List<Loss>()
   for index, child in owners {
+    invariant every loss in losses { is_in_childhood(loss, children) }
+
     belonging = belongings[index]
     age = rng.between(belonging.youngest, belonging.oldest)
     losses.push(Loss { child, belonging, year: children[child].born + age })

@@ -21,6 +21,7 @@ pub fn plan_for(seed: u64) -> Plan {
   claim if succeeds { plan.nothing_is_pierced(result) }
   claim if succeeds { plan.tree_stops_just_one(result) }
   claim if succeeds { plan.nobody_is_left_out(result) }
+  claim if succeeds { family.years_fit(result.family) }
 
   var rng = random.new(seed)
   owners = family.imagine(edit rng)

@@ -11,11 +11,27 @@ const dot_spacing = 12.0
 // An arc as it's drawn: evenly spaced dots, as far as a stone gets today.
 pub data Track { dots: List<Pixel>, points: List<Point>, end: Pixel, is_stopped: Bool }
 
+spec fn is_on_arc(arc: Arc, point: Point, last_tick: Int) -> Bool {
+  any tick in 0..=last_tick { flight.is_at(arc, tick, point) }
+}
+
 pub fn Track.new(arc: Arc, yard: Garden) -> Track {
+  spec final_tick = plan.strike(arc, yard.tree) else flight.ticks
+  claim result.is_stopped == (plan.strike(arc, yard.tree) is not none)
+  claim identical(result.end, project(arc.position(final_tick)))
+  claim every point in result.points { is_on_arc(arc, point, final_tick) }
+  claim result.points.size == result.dots.size + 1 and result.points[0] == arc.from
+  claim every index, dot in result.dots { identical(dot, project(result.points[index])) }
+
+  prove flight.is_at(arc, 0, arc.from)
   stop = plan.strike(arc, yard.tree)
   last_tick = stop else flight.ticks
   var points: List<Point> = [arc.from], dots: List<Pixel> = [project(arc.from)]
   for tick in 0..=last_tick by 8 {
+    invariant points.size == dots.size and points.size > 0 and points[0] == arc.from
+    invariant every point in points { is_on_arc(arc, point, last_tick) }
+    invariant every index, dot in dots { identical(dot, project(points[index])) }
+
     point = arc.position(tick)
     if project(point).distance(dots[dots.size - 1]) >= dot_spacing {
       points.push(point)
