@@ -25,8 +25,32 @@ pub data Labels {
   tree: Patch,
 }
 
+// Whether there's room between two patches, side to side or top to bottom.
+spec fn are_apart(one: Patch, other: Patch) -> Bool {
+  not ((one.center.x - other.center.x).abs() < (one.width + other.width) / 2.0)
+    or not ((one.center.y - other.center.y).abs() < (one.height + other.height) / 2.0)
+}
+
+// Whether no patch from `first` on covers an earlier one.
+spec fn are_spread(patches: [Patch], first: Int) -> Bool {
+  every index in first..patches.size {
+    every earlier in 0..index { are_apart(patches[earlier], patches[index]) }
+  }
+}
+
 // Returns none if the map is too crowded for any one of them.
 pub fn place(made: Plan) -> Labels? {
+  // No label covers another, or a dot of any arc.
+  claim if result is some(labels) {
+    all = labels.numbers + labels.exits + [labels.tree]
+    are_spread(all, 0)
+      and (every track in sight.tracks(made) {
+        every dot in track.dots {
+          every label in all { are_apart(square(dot, 14.0), label) }
+        }
+      })
+  }
+
   tracks = sight.tracks(made)
   ends = tracks.map(track => if track.is_stopped {
     square(track.end, 34.0)
@@ -35,10 +59,22 @@ pub fn place(made: Plan) -> Labels? {
   })
 
   var taken = landmarks(made.garden) + ends
-  for track in tracks { taken += track.dots.map(dot => square(dot, 14.0)) }
+  for index, track in tracks {
+    invariant every done in tracks[..index] {
+      every dot in done.dots {
+        any patch in taken { identical(patch, square(dot, 14.0)) }
+      }
+    }
+
+    taken += track.dots.map(dot => square(dot, 14.0))
+  }
+
+  spec drawn = taken
 
   var numbers = List<Patch>()
   for end in ends {
+    invariant identical(taken, drawn + numbers) and are_spread(taken, drawn.size)
+
     spots = [-90, -45, -135, 0, 180, 45, 135, 90]
       .map(degrees => end.center.toward(F64(degrees), if degrees % 90 == 0 { 40.0 } else { 54.0 }))
       .filter(spot => ends.all(other => other == end or other.center.distance(spot) > 70.0))
@@ -47,6 +83,8 @@ pub fn place(made: Plan) -> Labels? {
 
   var exits = List<Patch>()
   for exit in made.garden.exits {
+    invariant identical(taken, drawn + numbers + exits) and are_spread(taken, drawn.size)
+
     exits.push(try occupy(edit taken, sign_spots(exit), 104.0, 50.0))
   }
 
@@ -97,7 +135,13 @@ fn sign_spots(exit: Exit) -> List<Pixel> {
 }
 
 fn occupy(edit taken: List<Patch>, spots: [Pixel], width: F64, height: F64) -> Patch? {
+  claim if result is some(patch) {
+    identical(taken, old taken + [patch]) and (every other in old taken { are_apart(other, patch) })
+  }
+
   for center in spots {
+    invariant identical(taken, old taken)
+
     patch = Patch { center, width, height }
     fits = view.is_in_frame(patch.corner(), 6.0)
       and view.is_in_frame(patch.corner().plus(width, height), 6.0)
