@@ -1,0 +1,230 @@
+// For tests: reads finished SVG back as marks on paper, so that a test sees what a reader would. It
+// panics at a tag or an attribute that it doesn't know, since that might move or hide something.
+import markup
+import scan
+import ./outlines
+import ./svg { Pixel, xy }
+
+pub data Area { left: F64, top: F64, right: F64, bottom: F64 }
+
+pub fn around(points: [Pixel]) -> Area {
+  var area = Area { left: points[0].x, top: points[0].y, right: points[0].x, bottom: points[0].y }
+  for point in points {
+    (area.left, area.right) = (min(area.left, point.x), max(area.right, point.x))
+    (area.top, area.bottom) = (min(area.top, point.y), max(area.bottom, point.y))
+  }
+
+  area
+}
+
+pub fn Area.center(self) -> Pixel { xy((@left + @right) / 2.0, (@top + @bottom) / 2.0) }
+
+pub fn Area.width(self) -> F64 { @right - @left }
+
+pub fn Area.widened(self, by: F64) -> Area {
+  Area { left: @left - by, top: @top - by, right: @right + by, bottom: @bottom + by }
+}
+
+// This is 0 for a pixel that's inside.
+pub fn Area.distance(self, pixel: Pixel) -> F64 {
+  pixel.distance(xy(pixel.x.clamp(@left, @right), pixel.y.clamp(@top, @bottom)))
+}
+
+pub fn Area.holds(self, other: Area) -> Bool {
+  @left <= other.left and other.right <= @right and @top <= other.top and other.bottom <= @bottom
+}
+
+pub fn Area.overlaps(self, other: Area) -> Bool {
+  @left < other.right and other.left < @right and @top < other.bottom and other.top < @bottom
+}
+
+pub type Shape = path | rect | circle | text
+
+// Every length and position is in the card's own pixels.
+pub data Mark {
+  shape: Shape,
+  source: Text,         // a path's outline as it's written, or a text's words
+  points: List<Pixel>,  // around its edge
+  area: Area,           // around those points
+  fill: Text,
+  stroke: Text,
+  stroke_width: F64,
+  title: Text,    // of the group that it's in, if that has one
+  window: Area?,  // what it's cut off by
+}
+
+pub fn Mark.center(self) -> Pixel { @area.center() }
+
+pub fn Mark.says(self, words: Str) -> Bool { @shape is :text and @source == words }
+
+// Where a group has been put.
+data Frame { origin: Pixel, degrees: F64 = 0.0, scale: F64 = 1.0, title: Text = "", window: Area? }
+
+fn Frame.on_card(self, point: Pixel) -> Pixel {
+  @origin.toward(@degrees, point.x * @scale).toward(@degrees + 90.0, point.y * @scale)
+}
+
+data Tag { name: Text, attributes: Map<Text, Text> }
+
+const known_attributes = [
+  "cx", "cy", "d", "fill", "font-family", "font-size", "font-weight", "height", "r", "rx", "stroke",
+  "stroke-dasharray", "stroke-linecap", "stroke-linejoin", "stroke-width", "text-anchor",
+  "transform", "viewBox", "width", "x", "xmlns", "y",
+]
+
+fn Tag.new(source: Str) -> Tag {
+  (name, rest) = source.cut(' ')
+  parts = (rest else "").split('\'').list()
+  var attributes = Map<Text, Text>()
+  for index in 1..parts.size by 2 {
+    key = parts[index - 1].trim().trim_suffix("=")
+    if not known_attributes.has(key) { panic("can't read the attribute {key}") }
+    attributes[key] = parts[index]
+  }
+
+  Tag { name, attributes }
+}
+
+fn Tag.text(self, key: Str) -> Text { @attributes.get(key) else "" }
+
+fn Tag.number(self, key: Str) -> F64 { @text(key).to_float() else panic("{key} isn't a number") }
+
+fn Tag.corners(self) -> List<Pixel> {
+  box(xy(@number("x"), @number("y")), @number("width"), @number("height"))
+}
+
+fn box(corner: Pixel, width: F64, height: F64) -> List<Pixel> {
+  [corner, corner.plus(width, 0.0), corner.plus(width, height), corner.plus(0.0, height)]
+}
+
+fn Frame.inside(self, tag: Tag) -> Frame {
+  if tag.name == "svg" and not tag.attributes.has("xmlns") {
+    if tag.text("viewBox") != ["x", "y", "width", "height"].map(key => tag.text(key)).join(" ") {
+      panic("can't read a window that moves or scales what's in it")
+    }
+
+    return Frame { ..self, window: around(tag.corners().map(corner => @on_card(corner))) }
+  }
+
+  var frame = self
+  for step in tag.text("transform").split(')').filter(step => not step.is_empty()) {
+    (name, arguments) = step.trim().cut('(')
+    var scanner = scan.new(arguments else "")
+    match (name, outlines.numbers(edit scanner)[..]) {
+      ("translate", [x, y]) => frame.origin = frame.on_card(xy(x, y))
+      ("rotate", [degrees]) => frame.degrees += degrees
+      ("scale", [factor]) => frame.scale *= factor
+      else => panic("can't read the transform {step}")
+    }
+  }
+
+  frame
+}
+
+// Returns the marks in the order that they're painted.
+pub fn read_svg(picture: Str) -> List<Mark> {
+  var frames: List<Frame> = [Frame { origin: xy(0.0, 0.0), window: none }], marks = List<Mark>()
+  for piece in picture.split('<').list()[1..] {
+    (source, some(words)) = piece.cut('>') else panic("a tag isn't closed")
+    (tag, top) = (Tag(source), frames.size - 1)
+    match tag.name {
+      "svg" | "g" => frames.push(frames[top].inside(tag))
+      "/svg" | "/g" => _ = frames.pop()
+      "title" => if top > 1 { frames[top].title = words }
+      "/title" | "/text" => {}
+      else => if frames[top].mark(tag, words) is some(mark) { marks.push(mark) }
+    }
+  }
+
+  if frames.size != 1 { panic("a group isn't closed") }
+  marks
+}
+
+pub fn read_parts(parts: [Html]) -> List<Mark> { read_svg(svg.document(1, 1, "", parts)) }
+
+// Returns none for an empty path.
+fn Frame.mark(self, tag: Tag, words: Str) -> Mark? {
+  shape = Shape.from_name(tag.name) else panic("can't read the tag {tag.name}")
+  edge = match shape {
+    :path => outlines.follow(tag.text("d"))
+    :rect => tag.corners()
+    :circle => svg.ring(xy(tag.number("cx"), tag.number("cy")), tag.number("r"), 16)
+    :text => text_corners(tag, words)
+  }
+
+  points = edge.map(point => @on_card(point))
+  if points.is_empty() { return none }
+  Mark {
+    shape,
+    source: if shape is :text { words } else { tag.text("d") },
+    area: around(points),
+    points,
+    fill: tag.text("fill"),
+    stroke: tag.text("stroke"),
+    stroke_width: if shape is :text { 0.0 } else { tag.number("stroke-width") * @scale },
+    title: @title,
+    window: @window,
+  }
+}
+
+fn text_corners(tag: Tag, words: Str) -> List<Pixel> {
+  size = tag.number("font-size")
+  widths = if tag.text("font-weight") == "700" { bold_widths } else { plain_widths }
+  width = size / 1000.0 * F64(words.char_list().sum(letter => match letter {
+    ' '..='~' => widths[Int(letter) - 32]
+    '’' => widths[95]
+    '–' => widths[96]
+    else => panic("the width of {letter} isn't known")
+  }))
+
+  before = match tag.text("text-anchor") {
+    "start" => 0.0
+    "middle" => width / 2.0
+    "end" => width
+    else => panic("a text has no anchor")
+  }
+
+  tail = if words.bytes.any(byte => "gjpqyQ,".has(byte)) { 0.22 } else { 0.0 }
+  box(xy(tag.number("x") - before, tag.number("y") - 0.74 * size), width, (0.74 + tail) * size)
+}
+
+// Helvetica's widths in thousandths of its size, which Arial and Liberation Sans share. They're for
+// ASCII from the space on, and then the apostrophe and the dash.
+const plain_widths = [
+  278, 278, 355, 556, 556, 889, 667, 191, 333, 333, 389, 584, 278, 333, 278, 278, 556, 556, 556,
+  556, 556, 556, 556, 556, 556, 556, 278, 278, 584, 584, 584, 556, 1015, 667, 667, 722, 722, 667,
+  611, 778, 722, 278, 500, 667, 556, 833, 722, 778, 667, 778, 722, 667, 611, 722, 667, 944, 667,
+  667, 611, 278, 278, 278, 469, 556, 333, 556, 556, 500, 556, 556, 278, 556, 556, 222, 222, 500,
+  222, 833, 556, 556, 556, 556, 333, 500, 278, 556, 500, 722, 500, 500, 500, 334, 260, 334, 584,
+  222, 556,
+]
+
+const bold_widths = [
+  278, 333, 474, 556, 556, 889, 722, 238, 333, 333, 389, 584, 278, 333, 278, 278, 556, 556, 556,
+  556, 556, 556, 556, 556, 556, 556, 333, 333, 584, 584, 584, 611, 975, 722, 722, 722, 722, 667,
+  611, 778, 722, 278, 556, 722, 611, 833, 722, 778, 667, 778, 722, 667, 611, 722, 667, 944, 667,
+  667, 611, 333, 278, 333, 584, 556, 333, 556, 611, 556, 611, 556, 333, 611, 611, 278, 278, 556,
+  278, 889, 611, 611, 611, 611, 389, 556, 333, 611, 556, 778, 556, 556, 500, 389, 280, 389, 584,
+  278, 556,
+]
+
+pub fn area_of(marks: [Mark]) -> Area { around(marks.flat_map(mark => mark.points)) }
+
+test "a mark is moved, turned and scaled by each group that it's in" {
+  dot = svg.circle(xy(10.0, 0.0), 3.0, svg.outlined("red", 1.0))
+  turned = svg.placed(xy(5.0, 0.0), [dot], scale: 2.0, degrees: 90.0)
+  [mark] = read_parts([svg.titled("Sock", [svg.placed(xy(100.0, 50.0), [turned])])])[..]
+    else panic("there's one mark")
+  expect "{mark.center()}" == "105 70" and mark.area.width().round() == 12.0
+  expect mark.fill == "red" and mark.stroke_width == 2.0 and mark.title == "Sock"
+}
+
+test "words are as wide as Chromium measured them" {
+  marks = read_parts([
+    svg.text(xy(0.0, 0.0), "Omar’s toy astronaut", svg.Font { size: 16, is_bold: true }),
+    svg.text(xy(0.0, 0.0), "on the greenhouse, 2000", svg.Font { size: 14, anchor: :end }),
+  ])
+
+  // Chromium tucks the s under the apostrophe, and so takes 160.9 for the first.
+  expect 160.9 <= marks[0].area.right < 162.0 and (marks[1].area.left + 155.7).abs() < 0.1
+}
