@@ -210,6 +210,30 @@ const bold_widths = [
 
 pub fn area_of(marks: [Mark]) -> Area { around(marks.flat_map(mark => mark.points)) }
 
+// Returns each place where these parts have been drawn whole, at any position and size.
+pub fn copies_of(parts: [Html], marks: [Mark]) -> List<List<Mark>> {
+  wanted = read_parts(parts)
+  var found = List<List<Mark>>()
+  for start in 0..=marks.size - wanted.size {
+    is_copy = every index, mark in wanted {
+      marks[start + index].source == mark.source and marks[start + index].fill == mark.fill
+    }
+
+    if is_copy { found.push(copy marks[start..start + wanted.size]) }
+  }
+
+  found
+}
+
+pub fn only<T: Copy>(items: [T]) -> T {
+  [item] = items else panic("expected one, and found {items.size}")
+  item
+}
+
+pub fn nearest(marks: [Mark], pixel: Pixel) -> Mark {
+  marks.min_by(mark => mark.area.distance(pixel)) else panic("there are no such marks")
+}
+
 test "a mark is moved, turned and scaled by each group that it's in" {
   dot = svg.circle(xy(10.0, 0.0), 3.0, svg.outlined("red", 1.0))
   turned = svg.placed(xy(5.0, 0.0), [dot], scale: 2.0, degrees: 90.0)

@@ -1,0 +1,143 @@
+// These tests read the map on the finished card, and hold it to the plan.
+import ./family { Loss }
+import ./flight { Arc }
+import ./marks { Mark, area_of, copies_of, nearest, only }
+import ./outlines
+import ./samples { Sample, map_area, numbers_in }
+import ./space { at }
+
+test "the map shows what the plan says, where the plan says" (seed: u64) {
+  set_time_limit(120s)
+  expect_true_map(Sample(seed))
+}
+
+fn expect_true_map(sample: Sample) {
+  (made, map) = (sample.made, sample.over_map())
+  expect_dots_follow_flights(made, map)
+  expect_hollows_in_their_seats(made, map)
+  expect_things_where_they_landed(made, map)
+  expect_numbers_match_panels(sample, map)
+  expect_tree_then_and_now(made, map)
+  expect_signs_at_exits(made, map)
+}
+
+// One stone's way across the paper, as far as it gets today.
+data Trail { loss: Loss, pixels: List<Pixel> }
+
+fn Trail.new(loss: Loss, arc: Arc, share: F64) -> Trail {
+  pixels = List.filled_by(1001, step => {
+    time = share * F64(step) / 1000.0
+    over_chord = (4.0 * F64(arc.rise) * time * (1.0 - time)).round().to_int() else panic("finite")
+    outlines.between(
+      project(arc.from.plus(0, 0, over_chord)),
+      project(arc.to.plus(0, 0, over_chord)),
+      time,
+    )
+  })
+
+  Trail { loss, pixels }
+}
+
+fn Trail.end(self) -> Pixel { @pixels[@pixels.size - 1] }
+
+// The one that the tree stops comes last.
+fn trails(made: Plan) -> List<Trail> {
+  stop = F64(made.stop()) / F64(flight.ticks)
+  made.finds.map(find => Trail(find.loss, find.arc, 1.0))
+    + [Trail(made.family.still_missing, made.over_tree, stop)]
+}
+
+fn dots_of(child: Size, map: [Mark]) -> List<Pixel> {
+  color = color_of(child)
+  map.filter(mark => mark.shape is :circle and mark.fill == color).map(mark => mark.center())
+}
+
+fn is_near(pixel: Pixel, others: [Pixel], distance: F64) -> Bool {
+  others.any(other => other.distance(pixel) < distance)
+}
+
+fn expect_dots_follow_flights(made: Plan, map: [Mark]) {
+  all = trails(made)
+  for child in 0..made.hollows.size {
+    dots = dots_of(child, map)
+    flown = all.filter(trail => trail.loss.child == child).flat_map(trail => trail.pixels)
+    expect dots.all(dot => is_near(dot, flown, 1.5))
+    expect flown.all(pixel => is_near(pixel, dots, 15.0))
+  }
+}
+
+// A child's color fills only their hollow, their belongings, and the star if that's theirs.
+fn patches_of(child: Size, map: [Mark]) -> List<Mark> {
+  color = color_of(child)
+  map.filter(mark => mark.shape is :path and mark.fill == color and mark.title == "")
+}
+
+fn expect_hollows_in_their_seats(made: Plan, map: [Mark]) {
+  for trail in trails(made) {
+    (child, start) = (trail.loss.child, trail.pixels[0])
+    patches = patches_of(child, map)
+    expect patches.size == if child == made.family.still_missing.child { 2 } else { 1 }
+    hollow = nearest(patches, start)
+    expect hollow.center().distance(start) < 0.5 and 20.0 < hollow.area.width() < 30.0
+  }
+}
+
+fn drawing_of(loss: Loss, map: [Mark]) -> List<Mark> {
+  only(copies_of([pictograms.halo(loss.belonging), pictograms.draw(loss)], map))
+}
+
+// A thing rests on the spot, so the spot is at its foot, or under its lower half.
+fn expect_things_where_they_landed(made: Plan, map: [Mark]) {
+  for find in made.finds {
+    (thing, spot) = (drawing_of(find.loss, map), project(find.arc.to))
+    area = area_of(thing)
+    expect area.distance(spot) < 4.0 and area.center().y < spot.y
+    expect (area.center().x - spot.x).abs() < 6.0 and 20.0 < area.width() < 56.0
+    expect thing.all(mark => mark.title == find.loss.belonging.label)
+  }
+
+  expect copies_of([pictograms.halo(made.family.still_missing.belonging)], map).is_empty()
+}
+
+fn expect_numbers_match_panels(sample: Sample, map: [Mark]) {
+  (numbers, all) = (numbers_in(map), trails(sample.made))
+  expect numbers.size == all.size
+  for index, trail in all {
+    number = nearest(numbers, trail.end().plus(0.0, -6.0))
+    expect number.center().distance(trail.end()) < 70.0 and number.says("{index + 1}")
+    expect only(numbers_in(sample.panel_of(trail.loss))).source == number.source
+  }
+
+  expect all[..all.size - 1].map(trail => trail.end().x).is_sorted()
+}
+
+fn expect_tree_then_and_now(made: Plan, map: [Mark]) {
+  (tree, loss) = (made.garden.tree, made.family.still_missing)
+  stop = project(made.over_tree.position(made.stop()))
+  expect nearest(patches_of(loss.child, map), stop).center().distance(stop) < 0.5
+
+  // The young tree stands on today's trunk, and is as tall as the plan says.
+  (foot, top) = (
+    project(at(tree.crown.x, tree.crown.y)),
+    project(at(tree.crown.x, tree.crown.y, tree.old_height)),
+  )
+  crown = only(map.filter(mark => mark.fill == "#eef8dd"))
+  expect top.distance(xy(crown.center().x, crown.area.top)) < 6.0
+  expect map.any(mark => mark.stroke == ink and mark.points[0].distance(foot) < 3.0)
+
+  label = only(map.filter(mark => mark.source.starts_with("Tree in")))
+  expect label.says("Tree in {loss.year}") and label.area.distance(foot) < 60.0
+}
+
+fn expect_signs_at_exits(made: Plan, map: [Mark]) {
+  years = map.filter(mark => mark.source.starts_with("Last used"))
+  expect years.size == made.garden.exits.size
+  for exit in made.garden.exits {
+    arrow_tip = project(exit.beyond(185))
+    year = nearest(years, arrow_tip)
+    expect year.says("Last used {exit.last_used}") and year.area.distance(arrow_tip) < 70.0
+    expect nearest(map.filter(mark => mark.says("EXIT")), year.center()).area
+        .distance(year.center())
+      < 20.0
+  }
+}
