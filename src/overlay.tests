@@ -6,7 +6,7 @@ import ./outlines
 import ./samples { Sample, map_area, numbers_in }
 import ./space { at }
 
-test "the map shows what the plan says, where the plan says" (seed: u64) {
+test "the map shows what the plan says, where it says, with nothing covered" (seed: u64) {
   set_time_limit(120s)
   expect_true_map(Sample(seed))
 }
@@ -19,6 +19,7 @@ fn expect_true_map(sample: Sample) {
   expect_numbers_match_panels(sample, map)
   expect_tree_then_and_now(made, map)
   expect_signs_at_exits(made, map)
+  expect_nothing_covered(made, map)
 }
 
 // One stone's way across the paper, as far as it gets today.
@@ -139,5 +140,52 @@ fn expect_signs_at_exits(made: Plan, map: [Mark]) {
     expect nearest(map.filter(mark => mark.says("EXIT")), year.center()).area
         .distance(year.center())
       < 20.0
+  }
+}
+
+// The backgrounds of the numbers, the signs and the tree's label.
+fn labels_on(map: [Mark]) -> List<Mark> {
+  map.filter(mark => match mark.shape {
+    :circle => mark.fill == ink and mark.title == ""
+    :rect => mark.area.bottom - mark.area.top > 20.0
+    :path | :text => false
+  })
+}
+
+// How far the pixel is from a mark's paint, taking a path to fill the area around it.
+fn gap(mark: Mark, pixel: Pixel) -> F64 {
+  bare = if mark.shape is :circle {
+    mark.center().distance(pixel) - mark.area.width() / 2.0
+  } else {
+    mark.area.distance(pixel)
+  }
+
+  bare - mark.stroke_width / 2.0
+}
+
+fn expect_nothing_covered(made: Plan, map: [Mark]) {
+  expect map.all(mark => map_area.holds(mark.area))
+
+  labels = labels_on(map)
+  expect labels.size == made.finds.size + 1 + made.garden.exits.size + 1
+  for index, label in labels {
+    expect not labels[..index].any(other => other.area.overlaps(label.area))
+  }
+
+  // An arc runs into what it leads to, but stays out from under everything else.
+  things = made.finds.map(find => drawing_of(find.loss, map))
+  for index, trail in trails(made) {
+    var covers = copy labels
+    for other, thing in things {
+      if other != index { covers += thing }
+    }
+
+    for step in 0..trail.pixels.size by 5 {
+      expect covers.all(cover => gap(cover, trail.pixels[step]) > 4.1)
+    }
+
+    for mark in things.get(index) else [] {
+      expect mark.points.all(point => covers.all(cover => gap(cover, point) > 0.0))
+    }
   }
 }

@@ -20,10 +20,13 @@ pub const map_area = Area {
   bottom: view.corner.y + view.height,
 }
 
+// The card's own paper, and the map's sky and frame.
+fn is_backdrop(mark: Mark) -> Bool { mark.area.widened(1.0).holds(map_area) }
+
 // What's printed over the gardens, which are themselves drawn in a window.
 pub fn Sample.over_map(self) -> List<Mark> {
   @marks.filter(
-    mark => mark.window is none and mark.area.overlaps(map_area) and not mark.area.holds(map_area)
+    mark => mark.window is none and mark.area.overlaps(map_area) and not is_backdrop(mark)
   )
 }
 
@@ -35,7 +38,7 @@ pub fn Sample.box_saying(self, words: Str) -> List<Mark> {
   }))
 
   @marks.filter(mark => {
-    (mark.window else mark.area).overlaps(box.area) and not mark.area.holds(map_area)
+    (mark.window else mark.area).overlaps(box.area) and not is_backdrop(mark)
   })
 }
 
