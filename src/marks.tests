@@ -21,6 +21,8 @@ pub fn Area.center(self) -> Pixel { xy((@left + @right) / 2.0, (@top + @bottom) 
 
 pub fn Area.width(self) -> F64 { @right - @left }
 
+pub fn Area.height(self) -> F64 { @bottom - @top }
+
 pub fn Area.widened(self, by: F64) -> Area {
   Area { left: @left - by, top: @top - by, right: @right + by, bottom: @bottom + by }
 }

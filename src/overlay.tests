@@ -147,7 +147,7 @@ fn expect_signs_at_exits(made: Plan, map: [Mark]) {
 fn labels_on(map: [Mark]) -> List<Mark> {
   map.filter(mark => match mark.shape {
     :circle => mark.fill == ink and mark.title == ""
-    :rect => mark.area.bottom - mark.area.top > 20.0
+    :rect => mark.area.height() > 20.0
     :path | :text => false
   })
 }

@@ -56,6 +56,14 @@ pub fn back_to_front(blocks: [Block]) -> List<Int> {
   order
 }
 
+// The tests of the picture all measure it by `project`, so this pins that down.
+test "a meter to the right, toward the lane or upward goes that way on the card" {
+  origin = project(space.at(0, 0))
+  expect project(space.at(100, 0)).distance(origin.plus(40.0, 7.0)) < 0.001
+  expect project(space.at(0, 100)).distance(origin.plus(-20.0, 24.0)) < 0.001
+  expect project(space.at(0, 0, 100)).distance(origin.plus(0.0, -38.0)) < 0.001
+}
+
 test "a long fence is painted after what's behind it, wherever its middle is" {
   fence = Block.around(space.at(0, 0), 4000, 8, 100)
   (behind, in_front) = (space.at(1500, -200), space.at(-1500, 200))
