@@ -7,10 +7,10 @@ import ./search
 import ./svg { white }
 import ./view
 
-pub data Sample { made: Plan, marks: List<Mark> }
+pub data Sample { seed: u64, made: Plan, marks: List<Mark> }
 
 pub fn Sample.new(seed: u64) -> Sample {
-  Sample { made: search.plan_for(seed), marks: marks.read_svg(card.draw(seed)) }
+  Sample { seed, made: search.plan_for(seed), marks: marks.read_svg(card.draw(seed)) }
 }
 
 pub const map_area = Area {

@@ -1,0 +1,71 @@
+// These tests read the panels on the finished card, and hold them to the plan.
+import ./fixtures
+import ./marks { Mark, area_of, copies_of, only }
+import ./pictograms { color_of }
+import ./plan { Find }
+import ./samples { Sample }
+
+test "each panel says where its own thing landed, and shows it retrieved and then held" {
+  set_time_limit(120s)
+  expect_true_panels(Sample(u64(each(0..12))))
+}
+
+fn expect_true_panels(sample: Sample) {
+  for find in sample.made.finds {
+    expect_find_panel(sample.panel_of(find.loss), find, Parent(sample.seed))
+  }
+
+  loss = sample.made.family.still_missing
+  expect_tree_panel(sample.panel_of(loss), loss, Parent(sample.seed))
+}
+
+fn words_in(panel: [Mark]) -> List<Text> {
+  panel.filter(mark => mark.shape is :text).map(mark => mark.source)
+}
+
+// Returns what each frame shows, from left to right.
+fn frames_in(panel: [Mark]) -> List<List<Mark>> {
+  lefts = panel.filter_map(mark => mark.window?.left.round().to_int())
+  Set.of(lefts)
+    .keys()
+    .sorted()
+    .map(left => panel.filter(mark => mark.window?.left.round().to_int() == left))
+}
+
+// Whether the frame has this drawing once, with none of it cut off.
+fn shows_whole(frame: [Mark], parts: [Html]) -> Bool {
+  copies_of(parts, frame)[..] is [found]
+    and found[0].window is some(window)
+    and window.holds(area_of(found))
+}
+
+fn expect_find_panel(panel: [Mark], find: Find, finder: Parent) {
+  Loss { belonging, year, .. } = find.loss
+  [_, _, landing, _, remark] = words_in(panel)[..] else panic("a panel has five sets of words")
+  expect landing == "{find.place.kind.place else "nowhere"}, {year}"
+  expect remark == belonging.remark or remark == belonging.other_remark
+
+  [retrieving, holding] = frames_in(panel)[..] else panic("a panel has two frames")
+  thing: List<Html> = [pictograms.draw(find.loss)]
+  expect shows_whole(retrieving, thing) and shows_whole(holding, thing)
+  expect copies_of(retrieval.draw(find, finder), retrieving).size == 1
+
+  // The last mark is a hand, which is under the thing.
+  hand = only(copies_of(finder.holding(thing), holding)).last() else panic("it has marks")
+  expect area_of(only(copies_of(thing, holding))).distance(hand.center()) < 12.0
+}
+
+fn expect_tree_panel(panel: [Mark], loss: Loss, finder: Parent) {
+  expect words_in(panel).has("whereabouts unknown")
+  [then, now, waiting] = frames_in(panel)[..] else panic("the tree's panel has three frames")
+  expect words_in(then) == ["{loss.year}"] and words_in(now) == ["Now"]
+  expect shows_whole(then, [pictograms.draw(loss)]) and shows_whole(waiting, finder.holding([]))
+
+  // The dots went over the tree, and now end in it.
+  for (frame, is_stopped) in [(then, false), (now, true)] {
+    leaves = only(frame.filter(mark => mark.fill == fixtures.dark_leaf))
+    dots = frame.filter(mark => mark.shape is :circle and mark.fill == color_of(loss.child))
+    expect dots.any(dot => dot.area.overlaps(leaves.area)) == is_stopped
+    expect dots.any(dot => dot.area.left > leaves.area.right) != is_stopped
+  }
+}
