@@ -1,4 +1,9 @@
+import random
+import ./garden { Kind }
+import ./marks { Mark, only, read_parts }
 import ./pictograms
+import ./plan
+import ./samples { Sample }
 import ./sight
 
 test "the card shows every child, seat, arc, lost thing and exit in its plan" {
@@ -45,4 +50,88 @@ test "the last panel is the tree's, where the missing thing is seen once and nev
   expect drawn.size == 5
   expect drawn[3].text().contains("At all times") == (made.finds.size == 3)
   expect drawn[4].text().count(pictograms.draw(made.family.still_missing).text()) == 1
+}
+
+test "the header gives the address, and years that span every other year of use" {
+  set_time_limit(120s)
+  Sample { made, marks: drawn, .. } = Sample(u64(each(0..4)))
+  children = made.family.children
+  (first, last) = (children[0].born + 6, children[children.size - 1].born + 15)
+  for words in [made.family.address, "Trampoline in service {first}–{last}"] {
+    expect only(drawn.filter(mark => mark.says(words))).area.bottom < 112.0
+  }
+
+  for exit in made.garden.exits { expect first <= exit.last_used <= last }
+}
+
+fn Mark.is_under(self, pixel: svg.Pixel) -> Bool {
+  match @shape {
+    :rect => @area.distance(pixel) == 0.0
+    :circle => @center().distance(pixel) <= @area.width() / 2.0
+    :path | :text => false
+  }
+}
+
+// Words keep 6 pixels from other words, stay on the box or disc that they're printed on, and aren't
+// cut by the edge of any other box.
+fn expect_words_fit(drawn: [Mark]) {
+  for index, words in drawn {
+    if words.shape is not :text { continue }
+    expect not drawn[..index].any(
+      other => other.shape is :text and other.area.overlaps(words.area.widened(6.0))
+    )
+
+    ground = drawn[..index].last_where(mark => mark.is_under(words.center()))
+      else panic("{words.source} is on nothing")
+    expect words.points.all(corner => ground.is_under(corner))
+    for box in drawn.filter(mark => mark.shape is :rect and mark.area.overlaps(words.area)) {
+      expect box.area.holds(words.area)
+    }
+  }
+}
+
+test "the words fit on a finished card, even one with the longest number" {
+  set_time_limit(120s)
+  expect_words_fit(Sample(each(0, 1, 2, 3, 18446744073709551615)).marks)
+}
+
+// Returns the widest name and address among enough families to have met them all.
+fn widest_words() -> (Text, Text) {
+  var names = Set<Text>(), addresses = Set<Text>(), rng = random.new(0)
+  for _ in 0..500 {
+    owners = family.imagine(edit rng)
+    names.extend(owners.children.map(child => child.name))
+    addresses.add(owners.address)
+  }
+
+  (widest(names.keys()), widest(addresses.keys()))
+}
+
+fn widest(choices: [Text]) -> Text {
+  font = Font { size: 16, is_bold: true }
+  choices.max_by(words => read_parts([svg.text(xy(0.0, 0.0), words, font)])[0].area.width())
+    else panic("there are choices")
+}
+
+test "the words fit with the widest name, and every belonging in every place" {
+  set_time_limit(120s)
+  var made = search.plan_for(7)
+  (name, address) = widest_words()
+  made.family.address = address
+  for edit child in made.family.children { child.name = name }
+  paper_only = svg.rect(xy(0.0, 0.0), 1200.0, 1720.0, flat(paper))
+  expect_words_fit(read_parts([paper_only, header(made.family)]))
+  expect_words_fit(read_parts(seating.draw(made)))
+
+  // The year chooses the remark, and every digit is equally wide.
+  for belonging in family.Belonging.all {
+    for index, kind in Kind.all.filter(kind => kind.place is not none) {
+      loss = family.Loss { child: 0, belonging, year: 2000 + index % 2 }
+      made.finds = [
+        plan.Find { ..made.finds[0], loss, place: garden.Fixture { ..made.finds[0].place, kind } },
+      ]
+      made.family.still_missing = loss
+      expect_words_fit(read_parts(panels.draw(made, Parent(7))))
+    }
+  }
 }
