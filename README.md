@@ -19,22 +19,42 @@ the bounces work (`flight`, `plan`), can be told apart (`sight`) and leave room 
 lays out the result, and the other modules in src/ draw its parts.
 
 ## What you can rely on
-**Proved.** If the test of clearance passes an arc, the stone is outside the obstacle at each of the
-flight's 6,400 steps, which are a few millimeters apart. Here a stone is a point, and an obstacle is
-the box around it.
+The proofs are about a card's plan, and end where drawing begins. They cover runs that don't panic.
 
-**Checked for every card,** with a proof that the search can't return a plan that fails:
+**Proved**
+- A stone's path is a parabola between its two ends, under steady gravity, with no drag. Each dot of
+  an arc is the place on paper of a point on that path, to within a centimeter along each axis.
+- If the test of clearance passes an arc, the stone is outside the obstacle at each of the flight's
+  6,400 steps, which are a few millimeters apart. Here a stone is a point, and an obstacle is the box
+  around it.
+- Everything was lost while its owner was 6 to 15, and every child had turned 18 by 2021.
+- Every seat is on the mat, and more than a hollow's width from any other.
+
+**Checked for every card,** with a proof that the check is right and that the search can't skip it:
+- Each arc starts in its own child's hollow, as steeply as that says and within 18 degrees of its
+  lean. It leaves at 14 m/s at most, and comes down at 45 degrees or steeper. The functions that
+  measure the 18 degrees are only tested.
 - Each arc to a lost thing clears every building, fence, hedge and ornament, and the tree, and ends
   on top of something that's in the garden.
-- The remaining arc clears all of those too, with the tree as it used to be.
-- Every child has something to find.
+- The remaining arc clears all of those too, with the tree as it used to be. Today it reaches the
+  crown before it lands, and stops there, and no other arc is stopped. The crown is a ball, which is
+  looked for at every 16th step, to within a centimeter or two.
+- Every child has something to find, and no two share a hollow.
+- The place that's kept for a label overlaps no other label's, and no dot of an arc.
 
-**Checked for every card, and tested, but not proved:** each arc leaves its child's hollow the way
-that it leans, at a speed that hail could reach; today's tree stops just one; no arcs cross on
-paper; nothing hides a lost thing; and no label covers an arc or another label. The tests fly each
-stone again by Newton's laws, with no drag.
+**Checked for every card, and tested, but not proved:** no arcs cross on paper, nothing stands in
+front of a lost thing, and no label covers one. The tests also fly each stone again by Newton's laws.
 
 **Only tested:** that the search finds a garden for a seed (if it didn't, it would say so), that
-exits are real gaps, that the years fit the children's ages, that a seed repeats, and that the card
-shows what its plan says. That each drawing matches its box, and that the words fit, was only
-checked by eye.
+exits are real gaps with years that fit the children's ages, that a seed repeats, and the picture.
+For that, the tests read the finished SVG back (src/marks.tests), and expect that:
+- On the map, the dots follow each flight from its hollow to its lost thing. The numbers match the
+  panels, the exits and the young tree have the right years, and nothing covers an arc, a lost thing
+  or a label. This is tried on generated seeds.
+- The gardens, the seating plan and the panels show what the plan says. This is tried on 12 seeds.
+- Each thing in a garden is drawn within its box, apart from a hedge's leaves, which stick out by 3
+  pixels. Each belonging is drawn within its square.
+- The words fit, even with the widest name and any belonging in any place. That goes by the widths
+  of Helvetica, Arial and Liberation Sans, so they may not fit on a machine with none of those.
+
+Whether a sandal looks like a sandal was only checked by eye.
