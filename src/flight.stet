@@ -175,6 +175,7 @@ pub fn Arc.clears(self, block: Block) -> Bool {
   claim if result { never_hits(self, block) }
 
   for span in 0..spans {
+    // The loop only looks at each span's ends, and `span_covers` fills in the ticks between them.
     invariant every done in 0..span { ends_are_past(self, done, block) }
 
     if not @span_misses(span, block) { return false }

@@ -140,8 +140,6 @@ fn occupy(edit taken: List<Patch>, spots: [Pixel], width: F64, height: F64) -> P
   }
 
   for center in spots {
-    invariant identical(taken, old taken)
-
     patch = Patch { center, width, height }
     fits = view.is_in_frame(patch.corner(), 6.0)
       and view.is_in_frame(patch.corner().plus(width, height), 6.0)

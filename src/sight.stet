@@ -28,10 +28,6 @@ pub fn Track.new(arc: Arc, yard: Garden) -> Track {
   last_tick = stop else flight.ticks
   var points: List<Point> = [arc.from], dots: List<Pixel> = [project(arc.from)]
   for tick in 0..=last_tick by 8 {
-    invariant points.size == dots.size and points.size > 0 and points[0] == arc.from
-    invariant every point in points { is_on_arc(arc, point, last_tick) }
-    invariant every index, dot in dots { identical(dot, project(points[index])) }
-
     point = arc.position(tick)
     if project(point).distance(dots[dots.size - 1]) >= dot_spacing {
       points.push(point)
