@@ -5,6 +5,8 @@
   child also has an arc that ends at a lost thing.
 - How alike is "the same way"? We say that arcs from one hollow leave equally steeply, and within
   18 degrees of the way that the hollow leans. Only their speed is free.
+- Does a seed keep its card from one version to the next? We say yes, unless that card broke one of
+  the rules below.
 
 ## Rules that must always hold
 1. Every arc is a bounce that I can believe: it starts in its child's hollow, leaves the way that

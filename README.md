@@ -49,8 +49,8 @@ front of a lost thing, and no label covers one. The tests also fly each stone ag
 exits are real gaps with years that fit the children's ages, that a seed repeats, and the picture.
 For that, the tests read the finished SVG back (src/marks.tests), and expect that:
 - On the map, the dots follow each flight from its hollow to its lost thing. The numbers match the
-  panels, the exits and the young tree have the right years, and nothing covers an arc, a lost thing
-  or a label. This is tried on generated seeds.
+  panels, the exits and the young tree have the right years, and no label or lost thing covers
+  another, or an arc that leads elsewhere. This is tried on generated seeds.
 - The gardens, the seating plan and the panels show what the plan says. This is tried on 12 seeds.
 - Each thing in a garden is drawn within its box, apart from a hedge's leaves, which stick out by 3
   pixels. Each belonging is drawn within its square.
