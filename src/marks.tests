@@ -59,6 +59,23 @@ pub fn Mark.center(self) -> Pixel { @area.center() }
 
 pub fn Mark.says(self, words: Str) -> Bool { @shape is :text and @source == words }
 
+// Whether the pixel is inside the mark's edge, which it is if a ray from it crosses that an odd
+// number of times.
+pub fn Mark.surrounds(self, pixel: Pixel) -> Bool {
+  if @area.distance(pixel) > 0.0 { return false }
+
+  var is_inside = false
+  for index, from in @points {
+    to = @points[(index + 1) % @points.size]
+    if (from.y > pixel.y) != (to.y > pixel.y)
+        and pixel.x < from.x + (to.x - from.x) * (pixel.y - from.y) / (to.y - from.y) {
+      is_inside = not is_inside
+    }
+  }
+
+  is_inside
+}
+
 // Where a group has been put.
 data Frame { origin: Pixel, degrees: F64 = 0.0, scale: F64 = 1.0, title: Text = "", window: Area? }
 
@@ -243,6 +260,12 @@ test "a mark is moved, turned and scaled by each group that it's in" {
     else panic("there's one mark")
   expect "{mark.center()}" == "105 70" and mark.area.width().round() == 12.0
   expect mark.fill == "red" and mark.stroke_width == 2.0 and mark.title == "Sock"
+}
+
+test "a mark surrounds what's inside its edge, and not all of the area around it" {
+  wedge = svg.polygon([xy(0.0, 0.0), xy(10.0, 0.0), xy(0.0, 10.0)], svg.flat("red"))
+  mark = only(read_parts([wedge]))
+  expect mark.surrounds(xy(4.0, 4.0)) and not mark.surrounds(each(xy(6.0, 6.0), xy(-1.0, 4.0)))
 }
 
 test "words are as wide as Chromium measured them" {

@@ -1,5 +1,6 @@
 // These tests read the map on the finished card, and hold it to the plan.
 import ./family { Loss }
+import ./fixtures
 import ./flight { Arc }
 import ./marks { Mark, area_of, copies_of, nearest, only }
 import ./outlines
@@ -188,4 +189,41 @@ fn expect_nothing_covered(made: Plan, map: [Mark]) {
       expect mark.points.all(point => covers.all(cover => gap(cover, point) > 0.0))
     }
   }
+}
+
+test "an exit isn't covered by a shed, a lost thing, the tree or a number" {
+  set_time_limit(120s)
+  Sample { made, marks: drawn, .. } = Sample(each(1311, 944, 155, 306, 421))
+  expect what_covers_exits(made, drawn) == []
+}
+
+// Returns the color of each mark that's over an exit's arrow, from its gap to its tip, or is
+// printed over the middle of the gap. The arrow may pass behind the fence, and under dots and
+// hailstones.
+fn what_covers_exits(made: Plan, drawn: [Mark]) -> List<Text> {
+  boundary = made.garden.fixtures.filter(fixture => fixture.kind is :fence | :hedge)
+  fencing = Set.of(marks.read_parts(boundary.map(fixtures.draw)).map(mark => mark.source))
+  var colors = List<Text>()
+  for exit in made.garden.exits {
+    painted = drawn.find_where(
+      mark => mark.fill == exit_green and mark.surrounds(project(exit.gap.center()))
+    ) else panic("the exit has no arrow")
+    (arrow, opening) = (drawn[painted], project(exit.gap.center(60)))
+    var ground = List<Pixel>()
+    for out in 0..=200 by 5 {
+      for aside in -75..=75 by 5 { ground.push(project(exit.beyond(out, aside))) }
+    }
+
+    way_out = ground.filter(pixel => arrow.surrounds(pixel))
+    for mark in drawn[painted + 1..] {
+      is_speck = mark.shape is :circle and mark.area.width() < 9.0
+      if mark.fill == "none" or is_speck or fencing.has(mark.source) { continue }
+      if (mark.area.overlaps(arrow.area) and way_out.any(pixel => mark.surrounds(pixel)))
+          or (mark.window is none and mark.surrounds(opening)) {
+        colors.push(mark.fill)
+      }
+    }
+  }
+
+  colors
 }
