@@ -5,8 +5,9 @@
   child also has an arc that ends at a lost thing.
 - How alike is "the same way"? We say that arcs from one hollow leave equally steeply, and within
   18 degrees of the way that the hollow leans. Only their speed is free.
-- Does a seed keep its card from one version to the next? We say yes, unless that card broke one of
-  the rules below.
+- Does a seed keep its card from one version to the next? We say that it keeps its family, garden
+  and arcs, unless that card broke one of the rules below, or came within a few pixels of it. The
+  drawing may be touched up.
 
 ## Rules that must always hold
 1. Every arc is a bounce that I can believe: it starts in its child's hollow, leaves the way that
@@ -16,7 +17,7 @@
    ends at a lost thing.
 4. Every child has a hollow of their own, and something to find.
 5. I can read the map: nothing hides an arc or a lost thing, and no label covers another, or an arc.
-6. Every exit is a real gap in the fence, and every year fits the children's ages.
+6. Every exit is a real gap in the fence that I can see, and every year fits the children's ages.
 7. The same seed always gives the same card.
 
 ## Other rules
@@ -27,6 +28,8 @@
 - Lost things are numbered from left to right, and the tree comes last. They're drawn larger than life.
 - What went over the tree is named in the last panel, but the card never shows where it landed.
 - A yard has two or three exits, each last used in a different year.
+- From the gap to its tip, an exit's arrow may pass behind the fence or the hedge, and under dots and
+  hail, but nothing else covers it. Its tail, inside the yard, may be covered.
 - Things are lost between the ages of 6 and 15, and children move away at 18. No year is after 2021,
   and none depends on today's date.
 - `--out` replaces a file that's already there.

@@ -2,7 +2,7 @@
 import markup
 import ./garden { Fixture, Kind, Tree }
 import ./solids { Colors, disc, drum, face, level, wall, wire }
-import ./space { Block, Point, at }
+import ./space { Block, Point, at, spaced }
 import ./svg { Pixel, flat, ink, outlined, pen, white }
 import ./view { project }
 
@@ -99,13 +99,6 @@ fn gutter(block: Block) -> Html {
   ])
 }
 
-// Returns evenly spaced points from one end up to the other, which is left out.
-fn spaced(from: Point, to: Point, spacing: Int) -> List<Point> {
-  count = from.distance(to).ceil_div(spacing)
-  (x, y, z) = (to.x - from.x, to.y - from.y, to.z - from.z)
-  List.filled_by(count, step => from.plus(x * step / count, y * step / count, z * step / count))
-}
-
 fn fence(block: Block) -> Html {
   Block { left, right, far, near, top } = block
   middle = block.center()
@@ -136,14 +129,7 @@ fn hedge(block: Block) -> Html {
   ])
 }
 
-fn leafy_edge(corners: [Point]) -> List<Pixel> {
-  var edge = List<Point>()
-  for index, corner in corners {
-    edge += spaced(corner, corners[(index + 1) % corners.size], 45)
-  }
-
-  edge.map(project)
-}
+fn leafy_edge(corners: [Point]) -> List<Pixel> { space.spaced_around(corners, 45).map(project) }
 
 fn trampoline(block: Block) -> Html {
   (middle, radius) = (block.center(block.top), (block.right - block.left) / 2)
@@ -268,7 +254,7 @@ fn doghouse(block: Block) -> Html {
 
 pub fn tree(grown: Tree) -> Html {
   Html.join([
-    drum(grown.block().center(), 17, grown.crown.z, outlined(bark)),
+    drum(grown.block().center(), garden.trunk_radius, grown.crown.z, outlined(bark)),
     foliage(project(grown.crown), F64(grown.radius) * view.scale),
   ])
 }

@@ -9,6 +9,7 @@ pub const yard_width = 1100
 pub const yard_depth = 1300
 
 pub const mat_radius = 180
+pub const trunk_radius = 17
 const gap_width = 150
 
 // A width of 0 means that it's built to fit. `place` says where a thing is if it lands there.
@@ -46,6 +47,10 @@ pub fn Tree.block(self) -> Block {
   Block.around(@crown, 2 * @radius, 2 * @radius, @crown.z + @radius)
 }
 
+pub fn Tree.trunk(self) -> Block {
+  Block.around(@crown, 2 * trunk_radius, 2 * trunk_radius, @crown.z)
+}
+
 pub fn Tree.back_then(self) -> Tree {
   claim result.crown.x == @crown.x and result.crown.y == @crown.y
   claim result.crown.z + result.radius == @old_height
@@ -67,6 +72,12 @@ pub data Exit { side: Side, gap: Block, last_used: Int }
 pub fn Exit.beyond(self, out: Int, aside: Int = 0) -> Point {
   @gap.center()
     .plus(@side.out_x * out + @side.out_y * aside, @side.out_y * out + @side.out_x * aside)
+}
+
+// Returns the corners of the arrow that's painted on the ground, from this far inside the gap.
+pub fn Exit.arrow(self, inside: Int) -> List<Point> {
+  corners = [(-inside, -24), (95, -24), (95, -62), (185, 0), (95, 62), (95, 24), (-inside, 24)]
+  corners.map(((out, aside)) => @beyond(out, aside))
 }
 
 pub data Garden {

@@ -38,7 +38,7 @@ spec fn are_spread(patches: [Patch], first: Int) -> Bool {
   }
 }
 
-// Returns none if the map is too crowded for any one of them.
+// Returns none if the map is too crowded for any one of them, or for an exit to be seen.
 pub fn place(made: Plan) -> Labels? {
   // No label covers another, or a dot of any arc.
   claim if result is some(labels) {
@@ -57,6 +57,8 @@ pub fn place(made: Plan) -> Labels? {
   } else {
     resting_on(track.end)
   })
+
+  if not sight.shows_exits(made.garden, ends.map(end => end.center)) { return none }
 
   var taken = landmarks(made.garden) + ends
   for index, track in tracks {
@@ -93,7 +95,7 @@ pub fn place(made: Plan) -> Labels? {
   Labels { numbers, exits, tree: try occupy(edit taken, spots, 88.0, 22.0) }
 }
 
-// What no label should cover: the trampoline, the exits' arrows, the young tree and the furniture.
+// What no label should cover: the trampoline, the exits, the young tree and the furniture.
 fn landmarks(yard: Garden) -> List<Patch> {
   var patches: List<Patch> = [
     Patch { center: project(yard.mat), width: 196.0, height: 116.0 },
@@ -101,6 +103,7 @@ fn landmarks(yard: Garden) -> List<Patch> {
   ]
   for exit in yard.exits {
     for out in -150..=170 by 40 { patches.push(square(project(exit.beyond(out)), 22.0)) }
+    patches += sight.way_out(exit).map(point => square(project(point), 3.0))
   }
 
   for fixture in yard.fixtures.filter(fixture => fixture.kind.stands_free()) {
@@ -126,7 +129,7 @@ fn sign_spots(exit: Exit) -> List<Pixel> {
       (62.0 * out, 0.0),
       (62.0 * out, 22.0),
       (62.0 * out, -22.0),
-      (30.0 * out, 46.0),
+      (30.0 * out, 48.0),
       (30.0 * out, -48.0),
     ]
   }

@@ -41,8 +41,4 @@ fn ground() -> List<Html> {
   ]
 }
 
-// The green arrow that's painted on the ground, through a gap.
-fn floor_arrow(exit: Exit) -> Html {
-  outline = [(-150, -24), (95, -24), (95, -62), (185, 0), (95, 62), (95, 24), (-150, 24)]
-  face(outline.map(((out, aside)) => exit.beyond(out, aside)), flat(exit_green))
-}
+fn floor_arrow(exit: Exit) -> Html { face(exit.arrow(inside: 150), flat(exit_green)) }

@@ -1,6 +1,6 @@
 // What a reader can make out on the map. A bounce can be right, and still be hidden or tangled.
 import ./flight { Arc }
-import ./garden { Garden }
+import ./garden { Exit, Garden }
 import ./plan { Plan }
 import ./space { Block, Point }
 import ./svg { Pixel }
@@ -53,7 +53,8 @@ fn is_against_crown(point: Point, yard: Garden, margin: F64) -> Bool {
   project(point).distance(project(yard.tree.crown)) < F64(yard.tree.radius) * view.scale + margin
 }
 
-// Whether the mat, the exits and the foot of the tree can all be seen, and the tree covers nothing.
+// A first look at a garden: whether the mat, the foot of the tree and two points of each exit can
+// be seen, and the tree covers nothing.
 pub fn is_open(yard: Garden) -> Bool {
   rim = [(-210, 0), (-150, 150), (0, 210), (150, 150), (210, 0), (150, -150)]
   landmarks = rim.map(((x, y)) => yard.mat.plus(x, y))
@@ -68,6 +69,28 @@ pub fn is_open(yard: Garden) -> Bool {
     and furniture.all(
       point => not is_against_crown(point, yard, 40.0) and project(point).distance(sapling) > 70.0
     )
+}
+
+// What has to show of an exit: the middle of its gap, and the edge of its arrow from there on out.
+pub fn way_out(exit: Exit) -> List<Point> {
+  space.spaced_around(exit.arrow(inside: 0), 5) + [exit.gap.center(60)]
+}
+
+// How far from its middle a lost thing's drawing can reach, in pixels.
+const thing_radius = 35.0
+
+// Whether each exit is clear of the furniture, the tree as it is and as it was, and the lost things
+// that are drawn around these pixels. Only the fence and the hedge may hide some of it.
+pub fn shows_exits(yard: Garden, things: [Pixel]) -> Bool {
+  furniture = yard.fixtures.filter(fixture => fixture.kind.stands_free())
+  blocks =
+    furniture.map(fixture => fixture.block) + [yard.tree.trunk(), yard.tree.back_then().block()]
+  yard.exits.flat_map(way_out).all(point => {
+    // The margins keep a corner from getting in between two points.
+    not blocks.any(block => view.hides(block.widened(5), point))
+      and not is_against_crown(point, yard, 3.0)
+      and things.all(thing => thing.distance(project(point)) >= thing_radius)
+  })
 }
 
 // An arc that's drawn across an outbuilding looks as if it went through, unless it ends there.

@@ -34,6 +34,22 @@ pub fn Point.bearing(self, other: Point) -> F64 {
 // Returns the shorter turn from one bearing to another, from -180 to 180 degrees.
 pub fn turn(from: F64, to: F64) -> F64 { to - from - 360.0 * ((to - from) / 360.0).round() }
 
+// Returns evenly spaced points from one end up to the other, which is left out.
+pub fn spaced(from: Point, to: Point, spacing: Int) -> List<Point> {
+  count = from.distance(to).ceil_div(spacing)
+  (x, y, z) = (to.x - from.x, to.y - from.y, to.z - from.z)
+  List.filled_by(count, step => from.plus(x * step / count, y * step / count, z * step / count))
+}
+
+pub fn spaced_around(corners: [Point], spacing: Int) -> List<Point> {
+  var edge = List<Point>()
+  for index, corner in corners {
+    edge += spaced(corner, corners[(index + 1) % corners.size], spacing)
+  }
+
+  edge
+}
+
 // The room that something takes up, from the ground to its top. `far` is the side with the least y.
 pub data Block { left: Int, right: Int, far: Int, near: Int, top: Int }
 
