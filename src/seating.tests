@@ -62,3 +62,27 @@ fn expect_in_key(made: Plan, child: Size, key: [Mark]) {
     == [seat.label(), person.name, "Moved away {person.born + 18}"]
   expect only(line.filter(mark => mark.shape is :rect)).fill == color_of(child)
 }
+
+test "an arrow on the seating plan doesn't cross the next seat's letter" {
+  set_time_limit(120s)
+  expect covered_words(Sample(each(0, 7)).box_saying("HOUSE")) == []
+}
+
+// Returns the words that a later shape is painted over, or within a pixel of.
+fn covered_words(drawn: [Mark]) -> List<Text> {
+  var covered = List<Text>()
+  for index, words in drawn {
+    if words.shape is not :text { continue }
+
+    area = words.area.widened(1.0)
+    pixels = List.filled_by(49, step => {
+      xy(area.left, area.top)
+        .plus(area.width() * F64(step % 7) / 6.0, area.height() * F64(step / 7) / 6.0)
+    })
+
+    above = drawn[index + 1..].filter(mark => mark.fill != "none" and mark.area.overlaps(area))
+    if above.any(mark => pixels.any(pixel => mark.surrounds(pixel))) { covered.push(words.source) }
+  }
+
+  covered
+}
