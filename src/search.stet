@@ -14,6 +14,9 @@ import ./view
 const most_gardens = 20_000
 const tries_per_child = 250
 
+// How far a hollow may lean from straight out of the mat, in degrees.
+pub const widest_lean = 80.0
+
 pub data NoGarden {}
 
 pub fn plan_for(seed: u64) -> Plan {
@@ -131,7 +134,7 @@ fn has_room(share: Share, seated: [Share], yard: Garden) -> Bool {
   spot = share.hollow.seat.on(yard.mat)
   kinds = (seated.flat_map(other => other.finds) + share.finds).map(find => find.place.kind)
   seated.all(other => other.hollow.seat.on(yard.mat).distance(spot) > 100)
-    and space.turn(yard.mat.bearing(spot), share.hollow.bearing).abs() <= 80.0
+    and space.turn(yard.mat.bearing(spot), share.hollow.bearing).abs() <= widest_lean
     and Set.of(kinds).size == kinds.size
 }
 

@@ -2,6 +2,7 @@
 import ./garden
 import ./marks { Mark, nearest, only }
 import ./samples { Sample }
+import ./search
 
 test "the seating plan has each child in their seat, with an arrow along their arcs" {
   set_time_limit(120s)
@@ -66,6 +67,19 @@ fn expect_in_key(made: Plan, child: Size, key: [Mark]) {
 test "an arrow on the seating plan doesn't cross the next seat's letter" {
   set_time_limit(120s)
   expect covered_words(Sample(each(0, 7)).box_saying("HOUSE")) == []
+}
+
+test "nothing on the seating plan is covered, whichever seat is worn and however it leans" {
+  set_time_limit(120s)
+  var made = search.plan_for(7)
+  center = space.at(0, 0)
+  for seat in plan.seats() {
+    for step in -8..=8 {
+      bearing = center.bearing(seat.on(center)) + search.widest_lean * F64(step) / 8.0
+      made.hollows = [Hollow { seat, bearing, slope: 200 }]
+      expect covered_words(marks.read_parts(draw(made))) == []
+    }
+  }
 }
 
 // Returns the words that a later shape is painted over, or within a pixel of.
