@@ -66,14 +66,15 @@ fn empty_seat(seat: Seat) -> Html {
   ])
 }
 
-// The contours spread out on the side that things leave by.
+// The contours spread out on the side that things leave by, and the arrow stops short of the next
+// seat's letter.
 fn worn_seat(hollow: Hollow, color: Str) -> Html {
   paint = Paint { fill: color, stroke: white, width: 1.5 }
   center = position(hollow.seat)
   shapes: List<Html> = [
-    svg.circle(xy(4.0, 0.0), 27.0, flat("#5c6874")),
+    svg.circle(xy(4.0, 0.0), 26.0, flat("#5c6874")),
     svg.circle(xy(2.0, 0.0), 22.5, flat("#8e99a3")),
-    svg.path("M0-5H40V-12L58 0L40 12V5H0Z", paint),
+    svg.path("M0-4H23V-10L36 0L23 10V4H0Z", paint),
     svg.circle(xy(0.0, 0.0), 17.5, paint),
   ]
   Html.join([svg.placed(center, shapes, degrees: hollow.bearing), seat_number(center, hollow.seat)])
