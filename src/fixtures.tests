@@ -46,7 +46,7 @@ test "each thing in a garden is drawn within its block, and fills most of it" (s
   yard = garden.imagine(edit rng, owners)
   expect_fits(tree(yard.tree), yard.tree.block(), 0.02)
   for fixture in yard.fixtures {
-    // Positions are written to a hundredth of a pixel. A hedge's leaves stick out by 3 pixels.
-    expect_fits(draw(fixture), fixture.block, if fixture.kind is :hedge { 3.1 } else { 0.02 })
+    // Positions are written to a hundredth of a pixel.
+    expect_fits(draw(fixture), fixture.block, 0.02)
   }
 }
