@@ -117,7 +117,8 @@ fn fence(block: Block) -> Html {
 }
 
 fn hedge(block: Block) -> Html {
-  Block { left, right, far, near, top } = block.widened(-6)
+  // The leaves bulge out from this smaller block.
+  Block { left, right, far, near, top } = block.widened(-18)
   (far_left, far_right) = (at(left, far, top), at(right, far, top))
   (near_left, near_right) = (at(left, near, top), at(right, near, top))
   outline =

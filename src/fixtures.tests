@@ -32,8 +32,9 @@ fn offset(pixel: Pixel, from: Pixel, to: Pixel) -> F64 {
   ((to.x - from.x) * (pixel.y - from.y) - (to.y - from.y) * (pixel.x - from.x)) / from.distance(to)
 }
 
-fn expect_fits(drawing: Html, block: Block, allowance: F64) {
-  expect overhang(drawing, block) <= allowance
+fn expect_fits(drawing: Html, block: Block) {
+  // Positions are written to a hundredth of a pixel.
+  expect overhang(drawing, block) <= 0.02
 
   // Something round fills least, at about 0.7 each way, and a gutter is mostly the air under it.
   (drawn, room) = (area_of(read_parts([drawing])), marks.around(corners(block)))
@@ -44,9 +45,6 @@ test "each thing in a garden is drawn within its block, and fills most of it" (s
   var rng = random.new(seed)
   owners = family.imagine(edit rng)
   yard = garden.imagine(edit rng, owners)
-  expect_fits(tree(yard.tree), yard.tree.block(), 0.02)
-  for fixture in yard.fixtures {
-    // Positions are written to a hundredth of a pixel.
-    expect_fits(draw(fixture), fixture.block, 0.02)
-  }
+  expect_fits(tree(yard.tree), yard.tree.block())
+  for fixture in yard.fixtures { expect_fits(draw(fixture), fixture.block) }
 }
