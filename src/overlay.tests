@@ -194,6 +194,11 @@ fn expect_nothing_covered(made: Plan, map: [Mark]) {
   }
 }
 
+test "a label that's right beside a recorder doesn't cover its end" {
+  set_time_limit(120s)
+  expect_true_map(Sample(4139))
+}
+
 test "an exit isn't covered by a shed, a lost thing, the tree or a number" {
   set_time_limit(120s)
   Sample { made, marks: drawn, .. } = Sample(each(1311, 944, 155, 306, 421))
