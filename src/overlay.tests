@@ -199,6 +199,19 @@ test "a label that's right beside a recorder doesn't cover its end" {
   expect_true_map(Sample(4139))
 }
 
+test "every belonging, lost in any year, is drawn within the square that labels keep off" {
+  spot = at(500, 500)
+  patch = labels.resting_on(project(spot))
+  square = marks.around([patch.corner(), patch.corner().plus(patch.width, patch.height)])
+  arc = Arc { from: at(0, 0), to: spot, rise: 300 }
+  place = garden.Fixture { kind: :pond, block: space.Block.around(spot, 100, 100, 0) }
+  belonging = each(family.Belonging.all)
+  for year in 1992..=2018 {
+    find = Find { loss: Loss { child: 0, belonging, year }, arc, place }
+    expect square.holds(area_of(marks.read_parts([lost_thing(find, project(spot))])))
+  }
+}
+
 test "an exit isn't covered by a shed, a lost thing, the tree or a number" {
   set_time_limit(120s)
   Sample { made, marks: drawn, .. } = Sample(each(1311, 944, 155, 306, 421))
