@@ -40,10 +40,10 @@ pub fn dotted(dots: [Pixel], color: Str) -> Html {
 }
 
 fn lost_thing(find: Find, spot: Pixel) -> Html {
-  askew = F64(find.loss.year % 5 - 2) * 9.0
+  askew = F64(find.loss.year % 5 - 2) * 4.0
   picture = [pictograms.halo(find.loss.belonging), pictograms.draw(find.loss)]
   svg.titled(find.loss.belonging.label, [
-    svg.placed(labels.resting_on(spot).center, picture, 0.92, askew),
+    svg.placed(labels.resting_on(spot).center, picture, 0.87, askew),
   ])
 }
 
