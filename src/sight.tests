@@ -19,6 +19,24 @@ fn lines_cross(one: [Pixel], other: [Pixel]) -> Bool {
 
 expect lines_cross([svg.xy(0.0, 0.0), svg.xy(2.0, 2.0)], [svg.xy(0.0, 2.0), svg.xy(2.0, 0.0)])
 
+// Two arcs from one hollow may share their first dots, and rounding to centimeters then decides
+// which is on which side. This returns the dots from the first that's half a pixel off the other
+// line.
+fn once_parted(dots: [Pixel], other: [Pixel]) -> List<Pixel> {
+  parting = dots.find_where(dot => every index in 1..other.size {
+    (from, to) = (other[index - 1], other[index])
+    dot.distance(from) > from.distance(to) or side_of(from, to, dot).abs() > 0.5 * from.distance(to)
+  }) else panic("the arcs never part")
+
+  copy dots[parting..]
+}
+
+test "lines that part by a pixel and then change sides do cross" {
+  straight = [0.0, 12.0, 24.0, 36.0].map(x => svg.xy(x, 0.0))
+  weaving = [svg.xy(0.0, 0.0), svg.xy(12.0, 1.0), svg.xy(24.0, -1.0)]
+  expect lines_cross(once_parted(weaving, straight), straight)
+}
+
 test "no two arcs cross on paper, and just one stops short" (seed: u64) {
   set_time_limit(120s)
   expect_untangled(seed)
@@ -30,13 +48,20 @@ test "nor do they on the first cards" {
   expect_untangled(u64(each(0..20)))
 }
 
+test "nor do two arcs whose first dots are shared, and weave by a fraction of a pixel" {
+  set_time_limit(120s)
+  expect_untangled(each(254, 4338))
+}
+
 fn expect_untangled(seed: u64) {
   made = search.plan_for(seed)
   drawn = tracks(made)
   expect drawn.count(track => track.is_stopped) == 1
   for index, find in made.finds { expect drawn[index].end == project(find.arc.to) }
   for index, track in drawn {
-    for other in drawn[..index] { expect not lines_cross(track.dots, other.dots) }
+    for other in drawn[..index] {
+      expect not lines_cross(once_parted(track.dots, other.dots), other.dots)
+    }
   }
 }
 
