@@ -52,7 +52,7 @@ fn propose(edit rng: Rng, owners: Family) -> Plan? {
     shares.push(try seat_child(edit rng, owners, child, yard, shares))
   }
 
-  over_tree = try shares[0].over_tree
+  over_tree = shares[0].over_tree else panic("the first child to be seated faces the tree")
   shares.sort_by(share => share.child)
   Plan {
     family: owners,
