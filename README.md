@@ -39,7 +39,8 @@ The proofs are about a card's plan, and end where drawing begins. They cover run
 - The remaining arc clears all of those too, with the tree as it used to be. Today it reaches the
   crown before it lands, and stops there, and no other arc is stopped. The crown is a ball, which is
   looked for at every 16th step, to within a centimeter or two.
-- Every child has something to find, and no two share a hollow.
+- Every child has something to find, and no two share a hollow. The arcs lead to just the things
+  that the family lost, with the same owners and years.
 - The place that's kept for a label overlaps no other label's, and no dot of an arc.
 
 **Checked for every card, and tested, but not proved:** no arcs cross on paper, nothing stands in

@@ -202,13 +202,23 @@ pub spec fn nobody_is_left_out(plan: Plan) -> Bool {
     })
 }
 
+// The card prints each find's own copy of a loss, so what's claimed of the family's years only
+// reaches the card if this holds.
+pub spec fn finds_are_the_losses(plan: Plan) -> Bool {
+  (every find in plan.finds { plan.family.losses.has(find.loss) })
+    and (every loss in plan.family.losses { plan.finds.any(find => find.loss == loss) })
+}
+
 pub fn Plan.is_sound(self) -> Bool {
   claim if result { bounces_are_believable(self) }
   claim if result { nothing_is_pierced(self) }
   claim if result { tree_stops_just_one(self) }
   claim if result { nobody_is_left_out(self) }
+  claim if result { finds_are_the_losses(self) }
 
   @provides_for_everyone()
+    and @finds.all(find => @family.losses.has(find.loss))
+    and @family.losses.all(loss => @finds.any(find => find.loss == loss))
     and @finds.all(find => @has_thrown(find.loss, find.arc))
     and @finds.all(find => find.arrives(@garden))
     // An arc can miss the tree's block by so little that `strike`, which rounds, still stops it.

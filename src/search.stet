@@ -25,6 +25,7 @@ pub fn plan_for(seed: u64) -> Plan {
   claim if succeeds { plan.tree_stops_just_one(result) }
   claim if succeeds { plan.nobody_is_left_out(result) }
   claim if succeeds { family.years_fit(result.family) }
+  claim if succeeds { plan.finds_are_the_losses(result) }
   claim if succeeds { labels.place(result) is not none }
 
   var rng = random.new(seed)

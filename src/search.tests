@@ -92,6 +92,8 @@ test "a seed keeps its family, and its landing places" {
 
 type Flaw =
   | child_left_out
+  | wrong_year
+  | loss_not_found
   | shared_seat
   | hollow_faces_away
   | wall_in_the_way
@@ -105,6 +107,8 @@ test "the final check refuses a plan with any one flaw" {
   expect made.is_sound()
   match each(Flaw.all) {
     :child_left_out => made.finds.retain(find => find.loss.child != 0)
+    :wrong_year => made.finds[0].loss.year += 20
+    :loss_not_found => made.family.losses.push(made.family.still_missing)
     :shared_seat => made.hollows[0].seat = made.hollows[1].seat
     :hollow_faces_away => made.hollows[0].bearing += 40.0
     :wall_in_the_way => {
