@@ -8,6 +8,13 @@
 - Does a seed keep its card from one version to the next? We say that it keeps its family, garden
   and arcs, unless that card broke one of the rules below, or came within a few pixels of it. The
   drawing may be touched up.
+- Must a card read well with no Helvetica, Arial or Liberation Sans? We say no. In DejaVu Sans, the
+  footer's two sentences overlap, and so do the longest panel titles and their places. The other way
+  is to fix each text's width, or to draw letters as outlines.
+- Must every card have a shed? We take the spec's shed as an example. One card in nine has none,
+  because its yard had no room.
+- May an arc brush the edge of another child's hollow on paper? We say yes, since the colors tell
+  them apart. It happens on about one card in 20, and refusing it would give those another garden.
 
 ## Rules that must always hold
 1. Every arc is a bounce that I can believe: it starts in its child's hollow, leaves the way that

@@ -43,19 +43,24 @@ The proofs are about a card's plan, and end where drawing begins. They cover run
   that the family lost, with the same owners and years.
 - The place that's kept for a label overlaps no other label's, and no dot of an arc.
 
-**Checked for every card, and tested, but not proved:** no arcs cross on paper, nothing stands in
-front of a lost thing, and no label covers one. The tests also fly each stone again by Newton's laws.
+**Checked for every card, and tested, but not proved:** no arcs cross on paper once they've parted,
+nothing stands in front of a lost thing, no label covers one, and each exit can be seen. The tests
+also fly each stone again by Newton's laws.
 
 **Only tested:** that the search finds a garden for a seed (if it didn't, it would say so), that
-exits are real gaps with years that fit the children's ages, that a seed repeats, and the picture.
-For that, the tests read the finished SVG back (src/marks.tests), and expect that:
+exits are real gaps with years that fit the children's ages, that the tree was at most half as tall
+back then, that a seed repeats, and the picture. For that, the tests read the finished SVG back
+(src/marks.tests), and expect that:
 - On the map, the dots follow each flight from its hollow to its lost thing. The numbers match the
   panels, the exits and the young tree have the right years, and no label or lost thing covers
   another, or an arc that leads elsewhere. This is tried on generated seeds.
 - The gardens, the seating plan and the panels show what the plan says. This is tried on 12 seeds.
-- Each thing in a garden is drawn within its box, apart from a hedge's leaves, which stick out by 3
-  pixels. Each belonging is drawn within its square.
+- An exit shows on any map that's accepted, even after furniture, the tree or a lost thing is moved
+  near it.
+- No hollow or arrow covers a word on the seating plan, in any seat and at any lean.
+- Each thing in a garden is drawn within its box. Each belonging on the map is within the square
+  that labels keep off, apart from its outline and white edge.
 - The words fit, even with the widest name and any belonging in any place. That goes by the widths
-  of Helvetica, Arial and Liberation Sans, so they may not fit on a machine with none of those.
+  of Helvetica, Arial and Liberation Sans, and some overlap on a machine with none of those.
 
 Whether a sandal looks like a sandal was only checked by eye.
