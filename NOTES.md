@@ -1,20 +1,7 @@
 # Notes
 
 ## Open questions
-- Does the arc that stops at the tree count as its child's "something to find"? We say no: that
-  child also has an arc that ends at a lost thing.
-- How alike is "the same way"? We say that arcs from one hollow leave equally steeply, and within
-  18 degrees of the way that the hollow leans. Only their speed is free.
-- Does a seed keep its card from one version to the next? We say that it keeps its family, garden
-  and arcs, unless that card broke one of the rules below, or came within a few pixels of it. The
-  drawing may be touched up.
-- Must a card read well with no Helvetica, Arial or Liberation Sans? We say no. In DejaVu Sans, the
-  footer's two sentences overlap, and so do the longest panel titles and their places. The other way
-  is to fix each text's width, or to draw letters as outlines.
-- Must every card have a shed? We take the spec's shed as an example. One card in nine has none,
-  because its yard had no room.
-- May an arc brush the edge of another child's hollow on paper? We say yes, since the colors tell
-  them apart. It happens on about one card in 20, and refusing it would give those another garden.
+None.
 
 ## Rules that must always hold
 1. Every arc is a bounce that I can believe: it starts in its child's hollow, leaves the way that
@@ -26,12 +13,31 @@
 5. I can read the map: nothing hides an arc or a lost thing, and no label covers another, or an arc.
 6. Every exit is a real gap in the fence that I can see, and every year fits the children's ages.
 7. The same seed always gives the same card.
+8. I can follow every arc from its own child's hollow to its end: it touches no other hollow, and
+   crosses no other arc.
+9. No word runs into another, or off its sign or panel, in Helvetica, Arial, Liberation Sans or
+   DejaVu Sans.
+10. Every hollow is being struck by hail, and no stone covers an arc, a lost thing or a label.
 
 ## Other rules
 - A family has two, three or four children. Two have three things to find, and the others have four.
+- The arc that stops at the tree isn't its child's find. That child also has an arc to a lost thing.
+- "The same way" means that arcs from one hollow leave equally steeply, and within 18 degrees of the
+  way that the hollow leans. Only their speed is free.
+- From one version to the next, a seed keeps its family, garden and arcs, unless they broke a rule
+  or came within a few pixels of it. The drawing may be touched up.
+- A card needn't have a shed.
 - No belonging, and no kind of landing place, appears twice on a card.
 - Hail rebounds at 14 m/s at most, and comes down on a lost thing at 45 degrees or steeper.
-- Two arcs from one hollow may share their first dots, but then they part and stay apart.
+- Two arcs from one hollow may weave as they set out, but once they've been more than a pixel apart,
+  they never cross.
+- A dot touches a hollow if their white edges do.
+- One stone strikes each hollow, where its arcs begin, and leaves the hollow's color plain. Hail is
+  easy to see on a card that's 600 pixels wide, and no stone looks like a dot of an arc.
+- The young tree is drawn at the map's scale, with its year.
+- A shed, greenhouse or ornament that holds no lost thing shows about half of itself or more, or is
+  left out.
+- Words are text, which can be searched and copied.
 - Lost things are numbered from left to right, and the tree comes last. They're drawn larger than life.
 - What went over the tree is named in the last panel, but the card never shows where it landed.
 - A yard has two or three exits, each last used in a different year.
