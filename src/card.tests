@@ -95,6 +95,11 @@ test "the words fit on a finished card, even one with the longest number" {
   expect_words_fit(Sample(each(0, 1, 2, 3, 18446744073709551615)).marks)
 }
 
+test "card 7's footer, titles and signs read cleanly in DejaVu Sans" {
+  set_time_limit(120s)
+  expect_words_fit(marks.read_svg(draw(7), :dejavu_sans))
+}
+
 // Returns the widest name and address among enough families to have met them all.
 fn widest_words() -> (Text, Text) {
   var names = Set<Text>(), addresses = Set<Text>(), rng = random.new(0)

@@ -40,6 +40,14 @@ pub fn Area.overlaps(self, other: Area) -> Bool {
   @left < other.right and other.left < @right and @top < other.bottom and other.top < @bottom
 }
 
+// The font that a reader's machine sets the words in. Arial and Liberation Sans are as wide as
+// Helvetica. `ascent` is the height of a tall letter, and `tailed` has those that go below the
+// line.
+pub table Typeface | ascent: F64 | tailed: Str {
+  helvetica        | 0.74        | "gjpqyQ,"
+  dejavu_sans      | 0.76        | "gjpqyJQ,"
+}
+
 pub type Shape = path | rect | circle | text
 
 // Every length and position is in the card's own pixels.
@@ -141,7 +149,7 @@ fn Frame.inside(self, tag: Tag) -> Frame {
 }
 
 // Returns the marks in the order that they're painted.
-pub fn read_svg(picture: Str) -> List<Mark> {
+pub fn read_svg(picture: Str, typeface: Typeface = :helvetica) -> List<Mark> {
   var frames: List<Frame> = [Frame { origin: xy(0.0, 0.0), window: none }], marks = List<Mark>()
   for piece in picture.split('<').list()[1..] {
     (source, some(words)) = piece.cut('>') else panic("a tag isn't closed")
@@ -151,7 +159,7 @@ pub fn read_svg(picture: Str) -> List<Mark> {
       "/svg" | "/g" => _ = frames.pop()
       "title" => if top > 1 { frames[top].title = words }
       "/title" | "/text" => {}
-      else => if frames[top].mark(tag, words) is some(mark) { marks.push(mark) }
+      else => if frames[top].mark(tag, words, typeface) is some(mark) { marks.push(mark) }
     }
   }
 
@@ -159,16 +167,18 @@ pub fn read_svg(picture: Str) -> List<Mark> {
   marks
 }
 
-pub fn read_parts(parts: [Html]) -> List<Mark> { read_svg(svg.document(1, 1, "", parts)) }
+pub fn read_parts(parts: [Html], typeface: Typeface = :helvetica) -> List<Mark> {
+  read_svg(svg.document(1, 1, "", parts), typeface)
+}
 
 // Returns none for an empty path.
-fn Frame.mark(self, tag: Tag, words: Str) -> Mark? {
+fn Frame.mark(self, tag: Tag, words: Str, typeface: Typeface) -> Mark? {
   shape = Shape.from_name(tag.name) else panic("can't read the tag {tag.name}")
   edge = match shape {
     :path => outlines.follow(tag.text("d"))
     :rect => tag.corners()
     :circle => svg.ring(xy(tag.number("cx"), tag.number("cy")), tag.number("r"), 16)
-    :text => text_corners(tag, words)
+    :text => text_corners(tag, words, typeface)
   }
 
   points = edge.map(point => @on_card(point))
@@ -186,9 +196,14 @@ fn Frame.mark(self, tag: Tag, words: Str) -> Mark? {
   }
 }
 
-fn text_corners(tag: Tag, words: Str) -> List<Pixel> {
+fn text_corners(tag: Tag, words: Str, typeface: Typeface) -> List<Pixel> {
   size = tag.number("font-size")
-  widths = if tag.text("font-weight") == "700" { bold_widths } else { plain_widths }
+  is_bold = tag.text("font-weight") == "700"
+  widths = match typeface {
+    :helvetica => if is_bold { bold_widths } else { plain_widths }
+    :dejavu_sans => if is_bold { dejavu_bold_widths } else { dejavu_plain_widths }
+  }
+
   width = size / 1000.0 * F64(words.char_list().sum(letter => match letter {
     ' '..='~' => widths[Int(letter) - 32]
     '’' => widths[95]
@@ -203,12 +218,13 @@ fn text_corners(tag: Tag, words: Str) -> List<Pixel> {
     else => panic("a text has no anchor")
   }
 
-  tail = if words.bytes.any(byte => "gjpqyQ,".has(byte)) { 0.22 } else { 0.0 }
-  box(xy(tag.number("x") - before, tag.number("y") - 0.74 * size), width, (0.74 + tail) * size)
+  tail = if words.bytes.any(byte => typeface.tailed.has(byte)) { 0.22 } else { 0.0 }
+  corner = xy(tag.number("x") - before, tag.number("y") - typeface.ascent * size)
+  box(corner, width, (typeface.ascent + tail) * size)
 }
 
-// Helvetica's widths in thousandths of its size, which Arial and Liberation Sans share. They're for
-// ASCII from the space on, and then the apostrophe and the dash.
+// Helvetica's widths and then DejaVu Sans's, in thousandths of the font's size. They're for ASCII
+// from the space on, and then the apostrophe and the dash.
 const plain_widths = [
   278, 278, 355, 556, 556, 889, 667, 191, 333, 333, 389, 584, 278, 333, 278, 278, 556, 556, 556,
   556, 556, 556, 556, 556, 556, 556, 278, 278, 584, 584, 584, 556, 1015, 667, 667, 722, 722, 667,
@@ -225,6 +241,24 @@ const bold_widths = [
   667, 611, 333, 278, 333, 584, 556, 333, 556, 611, 556, 611, 556, 333, 611, 611, 278, 278, 556,
   278, 889, 611, 611, 611, 611, 389, 556, 333, 611, 556, 778, 556, 556, 500, 389, 280, 389, 584,
   278, 556,
+]
+
+const dejavu_plain_widths = [
+  318, 401, 460, 838, 636, 950, 780, 275, 390, 390, 500, 838, 318, 361, 318, 337, 636, 636, 636,
+  636, 636, 636, 636, 636, 636, 636, 337, 337, 838, 838, 838, 531, 1000, 684, 686, 698, 770, 632,
+  575, 775, 752, 295, 295, 656, 557, 863, 748, 787, 603, 787, 695, 635, 611, 732, 684, 989, 685,
+  611, 685, 390, 337, 390, 838, 500, 500, 613, 635, 550, 635, 615, 352, 635, 634, 278, 278, 579,
+  278, 974, 634, 612, 635, 635, 411, 521, 392, 634, 592, 818, 592, 592, 525, 636, 337, 636, 838,
+  318, 500,
+]
+
+const dejavu_bold_widths = [
+  348, 456, 521, 838, 696, 1002, 872, 306, 457, 457, 523, 838, 380, 415, 380, 365, 696, 696, 696,
+  696, 696, 696, 696, 696, 696, 696, 400, 400, 838, 838, 838, 580, 1000, 774, 762, 734, 830, 683,
+  683, 821, 837, 372, 372, 775, 637, 995, 837, 850, 733, 850, 770, 720, 682, 812, 774, 1103, 771,
+  724, 725, 457, 365, 457, 838, 500, 500, 675, 716, 593, 716, 678, 435, 716, 712, 343, 343, 665,
+  343, 1042, 712, 687, 716, 716, 493, 595, 478, 712, 652, 924, 645, 652, 582, 712, 365, 712, 838,
+  380, 500,
 ]
 
 pub fn area_of(marks: [Mark]) -> Area { around(marks.flat_map(mark => mark.points)) }
@@ -276,4 +310,13 @@ test "words are as wide as Chromium measured them" {
 
   // Chromium tucks the s under the apostrophe, and so takes 160.9 for the first.
   expect 160.9 <= marks[0].area.right < 162.0 and (marks[1].area.left + 155.7).abs() < 0.1
+}
+
+test "words in DejaVu Sans are within a pixel of what Chromium measured" {
+  parts: List<Html> = [
+    svg.text(xy(0.0, 0.0), "Omar’s toy astronaut", svg.Font { size: 16, is_bold: true }),
+    svg.text(xy(0.0, 0.0), "on the greenhouse, 2000", svg.Font { size: 14 }),
+  ]
+  marks = read_parts(parts, :dejavu_sans)
+  expect (marks[0].area.right - 193.5).abs() < 1.0 and (marks[1].area.right - 176.5).abs() < 1.0
 }
