@@ -1,6 +1,6 @@
 import random
 import ./garden { Kind }
-import ./marks { Mark, only, read_parts }
+import ./marks { Mark, Typeface, only, read_parts }
 import ./pictograms
 import ./plan
 import ./samples { Sample }
@@ -72,8 +72,8 @@ fn Mark.is_under(self, pixel: svg.Pixel) -> Bool {
   }
 }
 
-// Words keep 6 pixels from other words, stay on the box or disc that they're printed on, and aren't
-// cut by the edge of any other box.
+// Words keep 6 pixels from other words, stay 2 pixels inside the box or disc that they're printed
+// on, and aren't cut by the edge of any other box.
 fn expect_words_fit(drawn: [Mark]) {
   for index, words in drawn {
     if words.shape is not :text { continue }
@@ -83,7 +83,11 @@ fn expect_words_fit(drawn: [Mark]) {
 
     ground = drawn[..index].last_where(mark => mark.is_under(words.center()))
       else panic("{words.source} is on nothing")
-    expect words.points.all(corner => ground.is_under(corner))
+    room = words.area.widened(2.0)
+    for x in [room.left, room.right] {
+      expect ground.is_under(xy(x, room.top)) and ground.is_under(xy(x, room.bottom))
+    }
+
     for box in drawn.filter(mark => mark.shape is :rect and mark.area.overlaps(words.area)) {
       expect box.area.holds(words.area)
     }
@@ -92,7 +96,8 @@ fn expect_words_fit(drawn: [Mark]) {
 
 test "the words fit on a finished card, even one with the longest number" {
   set_time_limit(120s)
-  expect_words_fit(Sample(each(0, 1, 2, 3, 18446744073709551615)).marks)
+  picture = draw(each(0, 1, 2, 3, 18446744073709551615))
+  for typeface in Typeface.all { expect_words_fit(marks.read_svg(picture, typeface)) }
 }
 
 test "card 7's footer, titles and signs read cleanly in DejaVu Sans" {
@@ -100,8 +105,8 @@ test "card 7's footer, titles and signs read cleanly in DejaVu Sans" {
   expect_words_fit(marks.read_svg(draw(7), :dejavu_sans))
 }
 
-// Returns the widest name and address among enough families to have met them all.
-fn widest_words() -> (Text, Text) {
+// Returns the names and addresses of enough families to have met every name and street.
+fn names_and_addresses() -> (List<Text>, List<Text>) {
   var names = Set<Text>(), addresses = Set<Text>(), rng = random.new(0)
   for _ in 0..500 {
     owners = family.imagine(edit rng)
@@ -109,24 +114,28 @@ fn widest_words() -> (Text, Text) {
     addresses.add(owners.address)
   }
 
-  (widest(names.keys()), widest(addresses.keys()))
+  (names.keys(), addresses.keys())
 }
 
-fn widest(choices: [Text]) -> Text {
+fn widest(choices: [Text], typeface: Typeface) -> Text {
   font = Font { size: 16, is_bold: true }
-  choices.max_by(words => read_parts([svg.text(xy(0.0, 0.0), words, font)])[0].area.width())
-    else panic("there are choices")
+  choices.max_by(
+    words => read_parts([svg.text(xy(0.0, 0.0), words, font)], typeface)[0].area.width()
+  ) else panic("there are choices")
 }
 
-test "the words fit with the widest name, and every belonging in every place" {
+test "the words fit in each font, with the widest names, and every belonging in every place" {
   set_time_limit(120s)
   var made = search.plan_for(7)
-  (name, address) = widest_words()
-  made.family.address = address
-  for edit child in made.family.children { child.name = name }
+  (typeface, (names, addresses)) = (each(Typeface.all), names_and_addresses())
+  made.family.address = widest(addresses, typeface)
   paper_only = svg.rect(xy(0.0, 0.0), 1200.0, 1720.0, flat(paper))
-  expect_words_fit(read_parts([paper_only, header(made.family)]))
-  expect_words_fit(read_parts(seating.draw(made)))
+  expect_words_fit(read_parts([paper_only, header(made.family)], typeface))
+
+  letters = each(Set.of(names.map(name => name.size)).keys())
+  name = widest(names.filter(other => other.size == letters), typeface)
+  for edit child in made.family.children { child.name = name }
+  expect_words_fit(read_parts(seating.draw(made), typeface))
 
   // The year chooses the remark, and every digit is equally wide.
   for belonging in family.Belonging.all {
@@ -136,7 +145,12 @@ test "the words fit with the widest name, and every belonging in every place" {
         plan.Find { ..made.finds[0], loss, place: garden.Fixture { ..made.finds[0].place, kind } },
       ]
       made.family.still_missing = loss
-      expect_words_fit(read_parts(panels.draw(made, Parent(7))))
+      expect_words_fit(read_parts(panels.draw(made, Parent(7)), typeface))
     }
   }
+}
+
+test "the card asks for the four fonts that its words fit in, before any other" {
+  expect svg.document(1, 1, "", [])
+    .contains("font-family='Helvetica, Arial, Liberation Sans, DejaVu Sans, sans-serif'")
 }

@@ -72,12 +72,12 @@ test "an arrow on the seating plan doesn't cross the next seat's letter" {
 test "nothing on the seating plan is covered, whichever seat is worn and however it leans" {
   set_time_limit(120s)
   var made = search.plan_for(7)
-  center = space.at(0, 0)
+  (center, typeface) = (space.at(0, 0), each(marks.Typeface.all))
   for seat in plan.seats() {
     for step in -8..=8 {
       bearing = center.bearing(seat.on(center)) + search.widest_lean * F64(step) / 8.0
       made.hollows = [Hollow { seat, bearing, slope: 200 }]
-      expect covered_words(marks.read_parts(draw(made))) == []
+      expect covered_words(marks.read_parts(draw(made), typeface)) == []
     }
   }
 }
