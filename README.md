@@ -13,6 +13,9 @@ retrieves each thing and stands there holding it. One arc stops at a tree that w
 A seed is a whole number from 0 to 2^64 - 1. A card typically takes a tenth of a second. The exit
 code is 2 for a wrong command line, and 1 if the card couldn't be made or saved.
 
+The words are text, which you can search and copy. They fit in Helvetica, Arial, Liberation Sans and
+DejaVu Sans. Those four are the limit: on a machine with none of them, words may overlap.
+
 ## How it works
 A seed imagines a family (`family`). `search` then tries gardens (`garden`) until it has one where
 the bounces work (`flight`, `plan`), can be told apart (`sight`) and leave room for `labels`. `card`
@@ -60,7 +63,7 @@ back then, that a seed repeats, and the picture. For that, the tests read the fi
 - No hollow or arrow covers a word on the seating plan, in any seat and at any lean.
 - Each thing in a garden is drawn within its box. Each belonging on the map is within the square
   that labels keep off, apart from its outline and white edge.
-- The words fit, even with the widest name and any belonging in any place. That goes by the widths
-  of Helvetica, Arial and Liberation Sans, and some overlap on a machine with none of those.
+- No word runs into another, or off its sign or panel, even with the widest name and any belonging in
+  any place. That goes by the widths of the four fonts named above.
 
 Whether a sandal looks like a sandal was only checked by eye.

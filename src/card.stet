@@ -52,9 +52,10 @@ fn heading(x: F64, words: Str) -> Html {
 
 fn footer(seed: u64) -> Html {
   request = "Please do not remove this card from the yard."
+  warning = "Belongings are smaller than you remember."
   Html.join([
     svg.text(xy(30.0, 1695.0), request, Font { size: 15, is_bold: true }),
-    svg.text(xy(388.0, 1695.0), "Belongings are smaller than you remember.", Font { size: 15 }),
+    svg.text(xy(620.0, 1695.0), warning, Font { size: 15, anchor: :middle }),
     svg.text(xy(1170.0, 1695.0), "Card {seed}", Font { size: 15, anchor: :end }),
   ])
 }

@@ -74,7 +74,7 @@ fn exit_sign(exit: Exit, patch: Patch) -> Html {
     svg.path(runner, pen(white, 2.6)),
     svg.circle(xy(26.5, 6.3), 2.7, flat(white)),
     svg.text(xy(40.0, 23.0), "EXIT", Font { size: 22, color: white, is_bold: true }),
-    svg.text(xy(52.0, 43.5), "Last used {exit.last_used}", Font { size: 13, anchor: :middle }),
+    svg.text(xy(52.0, 43.5), "Last used {exit.last_used}", Font { size: 12, anchor: :middle }),
   ])
 }
 

@@ -50,7 +50,7 @@ fn tree_panel(made: Plan, finder: Parent) -> List<Html> {
   loss = made.family.still_missing
   [
     border(782.0),
-    title(made.finds.size + 1, made.family, loss),
+    title(made.finds.size + 1, name_of(loss, made.family), 16),
     svg.text(xy(770.0, 25.0), "whereabouts unknown", Font { size: 14, anchor: :end }),
     frame(11.0, 249.0, "#fdf3cf", vignettes.back_then(loss)),
     frame(266.5, 249.0, "#c9d6e0", vignettes.today(loss)),
@@ -64,11 +64,13 @@ fn find_panel(made: Plan, index: Int, finder: Parent) -> List<Html> {
   (find, pause) = (made.finds[index], pauses[index])
   Loss { belonging, year, .. } = find.loss
   place = find.place.kind.place else panic("nothing lands on a kind that has no place")
+  (name, landing) = (name_of(find.loss, made.family), "{place}, {year}")
+  size = title_size(name.char_count() + landing.char_count())
   standing = svg.placed(xy(82.0, 210.0), finder.holding([pictograms.draw(find.loss)]))
   [
     border(panel_width),
-    title(index + 1, made.family, find.loss),
-    svg.text(xy(panel_width - 12.0, 25.0), "{place}, {year}", Font { size: 14, anchor: :end }),
+    title(index + 1, name, size),
+    svg.text(xy(panel_width - 12.0, 25.0), landing, Font { size: size - 2, anchor: :end }),
     frame(11.0, frame_width, pause.sky, retrieval.draw(find, finder)),
     frame(196.0, frame_width, pause.sky, [standing, timer(pause.minutes)]),
     caption(
@@ -82,11 +84,22 @@ fn border(width: F64) -> Html {
   svg.rect(xy(0.0, 0.0), width, 216.0, outlined(white), radius: 10.0)
 }
 
-fn title(number: Int, owners: Family, loss: Loss) -> Html {
-  words = "{owners.children[loss.child].name}’s {loss.belonging.label.lower_ascii()}"
+fn name_of(loss: Loss, owners: Family) -> Text {
+  "{owners.children[loss.child].name}’s {loss.belonging.label.lower_ascii()}"
+}
+
+// A title shares its line with the place, so a long pair is set smaller. These sizes keep the two
+// apart in DejaVu Sans, which is the widest of the card's fonts.
+table title_size(letters: Int) -> Int {
+  0..=36  => 16
+  37..=39 => 15
+  else    => 14
+}
+
+fn title(number: Int, words: Str, size: Int) -> Html {
   Html.join([
     overlay.badge(xy(23.0, 19.5), number),
-    svg.text(xy(42.0, 25.0), words, Font { size: 16, is_bold: true }),
+    svg.text(xy(42.0, 25.0), words, Font { size, is_bold: true }),
   ])
 }
 

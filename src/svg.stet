@@ -110,7 +110,7 @@ pub fn text(at: Pixel, words: Str, font: Font) -> Html {
 pub fn document(width: Int, height: Int, title: Str, parts: [Html]) -> Text {
   page: Html = """
     <svg xmlns='http://www.w3.org/2000/svg' viewBox='0 0 {width} {height}'
-     font-family='Helvetica, Arial, Liberation Sans, sans-serif'
+     font-family='Helvetica, Arial, Liberation Sans, DejaVu Sans, sans-serif'
      stroke-linecap='round' stroke-linejoin='round'>
     <title>{title}</title>
     {parts}</svg>
