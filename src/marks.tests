@@ -84,6 +84,36 @@ pub fn Mark.surrounds(self, pixel: Pixel) -> Bool {
   is_inside
 }
 
+// How far the pixel is from the nearest point of a line with corners.
+pub fn distance_to_line(pixel: Pixel, line: [Pixel]) -> F64 {
+  var least = pixel.distance(line[0])
+  for index in 1..line.size {
+    (from, to) = (line[index - 1], line[index])
+    if from == to { continue }
+
+    along = (pixel.x - from.x) * (to.x - from.x) + (pixel.y - from.y) * (to.y - from.y)
+    share = (along / from.distance(to).powi(2)).clamp(0.0, 1.0)
+    least = min(least, pixel.distance(outlines.between(from, to, share)))
+  }
+
+  least
+}
+
+// How far the pixel is from the mark's paint, counting its outline. This is 0 or less on it.
+pub fn Mark.distance(self, pixel: Pixel) -> F64 {
+  bare = match @shape {
+    :circle => @center().distance(pixel) - @area.width() / 2.0
+    :rect | :text => @area.distance(pixel)
+    :path => if @fill != "none" and @surrounds(pixel) {
+      0.0
+    } else {
+      distance_to_line(pixel, @points)
+    }
+  }
+
+  bare - @stroke_width / 2.0
+}
+
 // Where a group has been put.
 data Frame { origin: Pixel, degrees: F64 = 0.0, scale: F64 = 1.0, title: Text = "", window: Area? }
 
@@ -300,6 +330,13 @@ test "a mark surrounds what's inside its edge, and not all of the area around it
   wedge = svg.polygon([xy(0.0, 0.0), xy(10.0, 0.0), xy(0.0, 10.0)], svg.flat("red"))
   mark = only(read_parts([wedge]))
   expect mark.surrounds(xy(4.0, 4.0)) and not mark.surrounds(each(xy(6.0, 6.0), xy(-1.0, 4.0)))
+}
+
+test "a mark is as far away as the nearest of its paint" {
+  wedge = svg.polygon([xy(0.0, 0.0), xy(10.0, 0.0), xy(0.0, 10.0)], svg.outlined("red", 2.0))
+  mark = only(read_parts([wedge]))
+  expect mark.distance(xy(5.0, -4.0)) == 3.0 and mark.distance(xy(13.0, -4.0)) == 4.0
+  expect mark.distance(xy(3.0, 3.0)) < 0.0
 }
 
 test "words are as wide as Chromium measured them" {

@@ -194,6 +194,28 @@ fn expect_nothing_covered(made: Plan, map: [Mark]) {
   }
 }
 
+// Returns each child who has a dot on another child's hollow, counting both white edges.
+fn trespassers(made: Plan, map: [Mark]) -> List<Text> {
+  var names = List<Text>()
+  for owner, hollow in made.hollows {
+    worn = nearest(patches_of(owner, map), project(hollow.seat.on(made.garden.mat)))
+    for child, person in made.family.children {
+      dots = map.filter(mark => mark.shape is :circle and mark.fill == color_of(child))
+      touches =
+        dots.any(dot => worn.distance(dot.center()) <= (dot.area.width() + dot.stroke_width) / 2.0)
+      if child != owner and touches { names.push(person.name) }
+    }
+  }
+
+  names
+}
+
+test "Rosa's arc keeps off Ben's hollow, and Uma's off Sam's" {
+  set_time_limit(120s)
+  sample = Sample(each(5052, 124))
+  expect trespassers(sample.made, sample.over_map()) == []
+}
+
 test "a label that's right beside a recorder doesn't cover its end" {
   set_time_limit(120s)
   expect_true_map(Sample(4139))
