@@ -19,6 +19,7 @@ fn expect_true_map(sample: Sample) {
   (made, map) = (sample.made, sample.over_map())
   expect_dots_follow_flights(made, map)
   expect_hollows_in_their_seats(made, map)
+  expect trespassers(made, map) == []
   expect_things_where_they_landed(made, map)
   expect_numbers_match_panels(sample, map)
   expect_tree_then_and_now(made, map)
@@ -194,15 +195,17 @@ fn expect_nothing_covered(made: Plan, map: [Mark]) {
   }
 }
 
-// Returns each child who has a dot on another child's hollow, counting both white edges.
-fn trespassers(made: Plan, map: [Mark]) -> List<Text> {
+// Returns each child who has a dot on another child's hollow, or within a margin of it, counting
+// both white edges.
+fn trespassers(made: Plan, map: [Mark], margin: F64 = 0.0) -> List<Text> {
   var names = List<Text>()
   for owner, hollow in made.hollows {
     worn = nearest(patches_of(owner, map), project(hollow.seat.on(made.garden.mat)))
     for child, person in made.family.children {
       dots = map.filter(mark => mark.shape is :circle and mark.fill == color_of(child))
-      touches =
-        dots.any(dot => worn.distance(dot.center()) <= (dot.area.width() + dot.stroke_width) / 2.0)
+      touches = dots.any(
+        dot => worn.distance(dot.center()) - (dot.area.width() + dot.stroke_width) / 2.0 <= margin
+      )
       if child != owner and touches { names.push(person.name) }
     }
   }
@@ -214,6 +217,24 @@ test "Rosa's arc keeps off Ben's hollow, and Uma's off Sam's" {
   set_time_limit(120s)
   sample = Sample(each(5052, 124))
   expect trespassers(sample.made, sample.over_map()) == []
+}
+
+// Few seeds put a hollow under an arc, so this tries one in every free seat.
+test "wherever a hollow is, the map is refused if a dot touches it, and kept if none is near" (
+  seed: u64,
+) {
+  set_time_limit(120s)
+  var made = search.plan_for(seed)
+  child = Int(seed % u64(made.hollows.size))
+  for seat in plan.seats().filter(seat => not made.hollows.any(hollow => hollow.seat == seat)) {
+    made.hollows[child].seat = seat
+    map = marks.read_parts([draw(made)])
+    if search.is_readable(made) {
+      expect trespassers(made, map) == []
+    } else {
+      expect trespassers(made, map, margin: 1.0) != []
+    }
+  }
 }
 
 test "a label that's right beside a recorder doesn't cover its end" {

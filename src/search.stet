@@ -32,11 +32,15 @@ pub fn plan_for(seed: u64) -> Plan {
   owners = family.imagine(edit rng)
   for _ in 0..most_gardens {
     proposal = propose(edit rng, owners) else continue
-    if proposal.is_sound() and labels.place(proposal) is not none { return proposal }
+    if proposal.is_sound() and is_readable(proposal) { return proposal }
   }
 
   fail NoGarden {}
 }
+
+// A new rule belongs here, and not among the tries for a hollow. Refusing a try changes every later
+// roll of the dice, and so gives other arcs to seeds whose cards were fine.
+pub fn is_readable(made: Plan) -> Bool { labels.place(made) is not none }
 
 // One child's hollow, and where things go from it.
 data Share { child: Size, hollow: Hollow, finds: List<Find>, over_tree: Arc? }
