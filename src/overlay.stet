@@ -17,7 +17,7 @@ pub fn draw(made: Plan) -> Html {
   ]
   for child, hollow in made.hollows {
     paint = Paint { fill: color_of(child), stroke: white, width: 1.5 }
-    parts.push(solids.disc(hollow.seat.on(made.garden.mat), 30, paint))
+    parts.push(solids.disc(hollow.seat.on(made.garden.mat), sight.hollow_radius, paint))
   }
 
   for index, track in sight.tracks(made) {

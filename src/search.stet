@@ -26,6 +26,7 @@ pub fn plan_for(seed: u64) -> Plan {
   claim if succeeds { plan.nobody_is_left_out(result) }
   claim if succeeds { family.years_fit(result.family) }
   claim if succeeds { plan.finds_are_the_losses(result) }
+  claim if succeeds { sight.can_follow_arcs(result) }
   claim if succeeds { labels.place(result) is not none }
 
   var rng = random.new(seed)
@@ -40,7 +41,9 @@ pub fn plan_for(seed: u64) -> Plan {
 
 // A new rule belongs here, and not among the tries for a hollow. Refusing a try changes every later
 // roll of the dice, and so gives other arcs to seeds whose cards were fine.
-pub fn is_readable(made: Plan) -> Bool { labels.place(made) is not none }
+pub fn is_readable(made: Plan) -> Bool {
+  sight.can_follow_arcs(made) and labels.place(made) is not none
+}
 
 // One child's hollow, and where things go from it.
 data Share { child: Size, hollow: Hollow, finds: List<Find>, over_tree: Arc? }

@@ -90,6 +90,21 @@ test "a seed keeps its family, and its landing places" {
     == [at(-820, 12, 275), at(-280, 239, 115), at(491, 1300, 135), at(951, 594, 110)]
 }
 
+test "a seed whose arcs broke a rule keeps its children, and what they lost" {
+  set_time_limit(120s)
+  expect lost_on(5052)
+    == ["Ben: Retainer", "Ben: Toy rabbit", "Omar: Medal", "Omar: Rain boot", "Rosa: Sock"]
+  expect lost_on(124)
+    == ["Gus: Glasses", "Gus: Retainer", "Pia: Sandal", "Sam: Dinosaur", "Uma: Medal"]
+}
+
+fn lost_on(seed: u64) -> List<Text> {
+  made = plan_for(seed)
+  (made.finds.map(find => find.loss) + [made.family.still_missing])
+    .map(loss => "{made.family.children[loss.child].name}: {loss.belonging.label}")
+    .sorted()
+}
+
 type Flaw =
   | child_left_out
   | wrong_year

@@ -2,11 +2,17 @@
 import ./flight { Arc }
 import ./garden { Exit, Garden }
 import ./plan { Plan }
+import ./solids
 import ./space { Block, Point }
 import ./svg { Pixel }
 import ./view { project }
 
 const dot_spacing = 12.0
+
+pub const hollow_radius = 30  // cm
+
+// A dot's radius and the two white edges come to 5.55 pixels, and this leaves a hair between them.
+const hollow_margin = 6.0
 
 // An arc as it's drawn: evenly spaced dots, as far as a stone gets today.
 pub data Track { dots: List<Pixel>, points: List<Point>, end: Pixel, is_stopped: Bool }
@@ -144,3 +150,22 @@ fn Track.crowds(self, other: Track) -> Bool {
 }
 
 pub fn Track.tangles_with(self, other: Track) -> Bool { @crowds(other) or other.crowds(self) }
+
+// A hollow is too small for an arc to cross it without a dot near its edge.
+fn Track.touches_hollow(self, center: Point) -> Bool {
+  solids.disc_edge(center, hollow_radius).any(pixel => @comes_within(hollow_margin, pixel))
+}
+
+// Rule 8 in NOTES.md.
+pub fn can_follow_arcs(made: Plan) -> Bool {
+  owners = made.finds.map(find => find.loss.child) + [made.family.still_missing.child]
+  for index, track in tracks(made) {
+    for child, hollow in made.hollows {
+      if child != owners[index] and track.touches_hollow(hollow.seat.on(made.garden.mat)) {
+        return false
+      }
+    }
+  }
+
+  true
+}

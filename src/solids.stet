@@ -27,8 +27,12 @@ pub fn on_circle(center: Point, radius: Int, degrees: Int) -> Pixel {
   )
 }
 
+pub fn disc_edge(center: Point, radius: Int) -> List<Pixel> {
+  List.filled_by(40, step => on_circle(center, radius, step * 9))
+}
+
 pub fn disc(center: Point, radius: Int, paint: Paint) -> Html {
-  svg.polygon(List.filled_by(40, step => on_circle(center, radius, step * 9)), paint)
+  svg.polygon(disc_edge(center, radius), paint)
 }
 
 // The side of an upright cylinder. The half that shows begins at a bearing of -27 degrees.
