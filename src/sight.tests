@@ -53,6 +53,11 @@ test "nor do two arcs whose first dots are shared, and weave by a fraction of a 
   expect_untangled(each(254, 4338))
 }
 
+test "nor do Cleo's, which once parted by 11 pixels and crossed near their tops" {
+  set_time_limit(120s)
+  expect_untangled(6803)
+}
+
 fn expect_untangled(seed: u64) {
   made = search.plan_for(seed)
   drawn = tracks(made)
