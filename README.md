@@ -46,9 +46,13 @@ The proofs are about a card's plan, and end where drawing begins. They cover run
   that the family lost, with the same owners and years.
 - The place that's kept for a label overlaps no other label's, and no dot of an arc.
 
-**Checked for every card, and tested, but not proved:** no arcs cross on paper once they've parted,
-nothing stands in front of a lost thing, no label covers one, and each exit can be seen. The tests
-also fly each stone again by Newton's laws.
+**Checked for every card,** by checks that are only tested:
+- No two arcs cross on paper. Two from one hollow may weave as they set out, but never once they've
+  been more than a pixel apart. No dot touches another child's hollow, counting both white edges.
+  It's proved that the search can't skip these two checks.
+- Nothing stands in front of a lost thing, no label covers one, and each exit can be seen.
+
+The tests also fly each stone again by Newton's laws.
 
 **Only tested:** that the search finds a garden for a seed (if it didn't, it would say so), that
 exits are real gaps with years that fit the children's ages, that the tree was at most half as tall

@@ -96,6 +96,7 @@ test "a seed whose arcs broke a rule keeps its children, and what they lost" {
     == ["Ben: Retainer", "Ben: Toy rabbit", "Omar: Medal", "Omar: Rain boot", "Rosa: Sock"]
   expect lost_on(124)
     == ["Gus: Glasses", "Gus: Retainer", "Pia: Sandal", "Sam: Dinosaur", "Uma: Medal"]
+  expect lost_on(6803) == ["Cleo: Mitten", "Cleo: Retainer", "Dev: Medal", "Dev: Recorder"]
 }
 
 fn lost_on(seed: u64) -> List<Text> {

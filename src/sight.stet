@@ -127,7 +127,8 @@ pub fn Track.comes_within(self, distance: F64, pixel: Pixel) -> Bool {
   @dots.any(dot => dot.distance(pixel) < distance)
 }
 
-// Whether two arcs from one hollow change places within their first dots.
+// Whether two arcs from one hollow change places within their first dots. This steers the search,
+// but misses a few crossings, which `can_follow_arcs` then refuses.
 fn Track.swaps_sides(self, other: Track, dot_count: Int) -> Bool {
   start = @dots[0]
   var sides = Set<Bool>()
@@ -156,14 +157,42 @@ fn Track.touches_hollow(self, center: Point) -> Bool {
   solids.disc_edge(center, hollow_radius).any(pixel => @comes_within(hollow_margin, pixel))
 }
 
+// The straight steps from each dot to the next, and on to the end.
+fn Track.steps(self) -> List<(Pixel, Pixel)> {
+  List.filled_by(@dots.size, index => (@dots[index], @dots.get(index + 1) else @end))
+}
+
+// Whether a step has one end on each side of the line that another step is on.
+fn straddles(step: (Pixel, Pixel), other: (Pixel, Pixel)) -> Bool {
+  (from, to) = other
+  sides = [step.0, step.1].map(
+    end => (to.x - from.x) * (end.y - from.y) - (to.y - from.y) * (end.x - from.x)
+  )
+  (sides[0] > 0.0) != (sides[1] > 0.0)
+}
+
+// Whether this arc crosses the other, after it has been more than a pixel away from it.
+fn Track.parts_and_crosses(self, other: Track) -> Bool {
+  theirs = other.steps()
+  parting = @dots.find_where(
+    dot => theirs.all(((from, to)) => dot.distance_to_line(from, to) > 1.0)
+  ) else return false
+  @steps()[parting..]
+    .any(mine => theirs.any(step => straddles(mine, step) and straddles(step, mine)))
+}
+
 // Rule 8 in NOTES.md.
 pub fn can_follow_arcs(made: Plan) -> Bool {
+  drawn = tracks(made)
   owners = made.finds.map(find => find.loss.child) + [made.family.still_missing.child]
-  for index, track in tracks(made) {
+  for index, track in drawn {
     for child, hollow in made.hollows {
-      if child != owners[index] and track.touches_hollow(hollow.seat.on(made.garden.mat)) {
-        return false
-      }
+      center = hollow.seat.on(made.garden.mat)
+      if child != owners[index] and track.touches_hollow(center) { return false }
+    }
+
+    for other in drawn[..index] {
+      if track.parts_and_crosses(other) or other.parts_and_crosses(track) { return false }
     }
   }
 

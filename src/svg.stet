@@ -15,6 +15,15 @@ pub fn Pixel.distance(self, other: Pixel) -> F64 {
   ((other.x - @x).powi(2) + (other.y - @y).powi(2)).sqrt()
 }
 
+// How far it is to the nearest point of a straight line between two pixels.
+pub fn Pixel.distance_to_line(self, from: Pixel, to: Pixel) -> F64 {
+  if from == to { return @distance(from) }
+
+  (x, y) = (to.x - from.x, to.y - from.y)
+  share = (((@x - from.x) * x + (@y - from.y) * y) / (x * x + y * y)).clamp(0.0, 1.0)
+  @distance(from.plus(share * x, share * y))
+}
+
 // Moves in a direction that's given in degrees, clockwise from the right.
 pub fn Pixel.toward(self, degrees: F64, distance: F64) -> Pixel {
   @plus(distance * degrees.to_radians().cos(), distance * degrees.to_radians().sin())
