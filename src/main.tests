@@ -14,6 +14,15 @@ test "a seed gives the same card, printed or saved, and another seed doesn't" wi
   })
 }
 
+test "a card is saved in silence, even if its seed's first garden is refused" with scenarios {
+  set_time_limit(120s)
+  seed = each(7, 5052, 124, 6803, 254, 42, 4963)
+  with_tool(() => {
+    expect run_command("{seed} -o card-{seed}.svg") == CommandResult {}
+    expect read_file("card-{seed}.svg") is some(picture) and picture.contains(">Card {seed}<")
+  })
+}
+
 test "with no seed, the card names the one that draws it again" with scenarios {
   set_time_limit(120s)
   with_tool(() => {
