@@ -62,3 +62,11 @@ fn expect_nearer_things_in_front(yard: Garden, gardens: [Mark]) {
     }
   }
 }
+
+test "there's no sliver of birdbath at the frame, and no corner of tulips behind the shed" {
+  set_time_limit(120s)
+  (seed, kind) = each((42, garden.Kind.birdbath), (4963, garden.Kind.flowers))
+  sample = Sample(u64(seed))
+  scrap = only(sample.made.garden.fixtures.filter(fixture => fixture.kind == kind))
+  expect copies_of([fixtures.draw(scrap)], gardens_in(sample)).is_empty()
+}
