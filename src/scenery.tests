@@ -1,5 +1,8 @@
 // These tests read the gardens on the finished card, and hold them to the plan.
+import random
+import ./family
 import ./marks { Mark, area_of, copies_of, only }
+import ./plan
 import ./samples { Sample, map_area }
 import ./view { project }
 
@@ -21,6 +24,7 @@ test "the gardens are drawn as planned, under the arcs' ends and the exits" {
 fn expect_true_gardens(sample: Sample) {
   (made, gardens) = (sample.made, gardens_in(sample))
   expect_nearer_things_in_front(made.garden, gardens)
+  expect_no_scraps(made.garden, made.finds, gardens, sample.over_map())
   for find in made.finds {
     expect area_of(unmoved(fixtures.draw(find.place), gardens)).distance(project(find.arc.to)) < 1.0
   }
@@ -69,4 +73,60 @@ test "there's no sliver of birdbath at the frame, and no corner of tulips behind
   sample = Sample(u64(seed))
   scrap = only(sample.made.garden.fixtures.filter(fixture => fixture.kind == kind))
   expect copies_of([fixtures.draw(scrap)], gardens_in(sample)).is_empty()
+}
+
+// This takes gardens as they come, without waiting for one that has good arcs.
+test "furniture shows about half of itself or more, and only what wouldn't is left out" (
+  seed: u64,
+) {
+  set_time_limit(120s)
+  var rng = random.new(seed)
+  owners = family.imagine(edit rng)
+  for _ in 0..10 {
+    yard = garden.imagine(edit rng, owners)
+    expect_no_scraps(yard, [], marks.read_parts([draw(yard)]), [])
+  }
+}
+
+fn expect_no_scraps(yard: Garden, finds: [plan.Find], gardens: [Mark], over_map: [Mark]) {
+  blocks = yard.fixtures.map(fixture => fixture.block) + [yard.tree.block()]
+  drawings = yard.fixtures.map(fixtures.draw) + [fixtures.tree(yard.tree)]
+
+  // The dots of an arc are too small to hide anything.
+  var in_front = over_map.filter(mark => mark.shape is not :circle or mark.fill == svg.ink)
+  for index in view.back_to_front(blocks).reversed() {
+    drawing = marks.read_parts([drawings[index]])
+    is_drawn = gardens.any(mark => mark.points == drawing[0].points)
+    if yard.fixtures.get(index) is some(fixture) and may_be_left_out(fixture, finds) {
+      share = share_showing(drawing, in_front)
+      expect if is_drawn { share > 0.45 } else { share < 0.6 }
+    } else {
+      expect is_drawn
+    }
+
+    if is_drawn { in_front += drawing }
+  }
+}
+
+fn may_be_left_out(fixture: garden.Fixture, finds: [plan.Find]) -> Bool {
+  fixture.kind is not :house | :gutter | :fence | :hedge | :trampoline
+    and not finds.any(find => find.place == fixture)
+}
+
+fn is_painted(pixel: svg.Pixel, drawn: [Mark]) -> Bool {
+  drawn.any(mark => mark.fill != "none" and mark.surrounds(pixel))
+}
+
+fn share_showing(drawing: [Mark], in_front: [Mark]) -> F64 {
+  area = area_of(drawing)
+  covers = in_front.filter(mark => mark.area.overlaps(area))
+  pixels = List
+    .filled_by(900, step => {
+      (across, down) = ((F64(step % 30) + 0.5) / 30.0, (F64(step / 30) + 0.5) / 30.0)
+      svg.xy(area.left + area.width() * across, area.top + area.height() * down)
+    })
+    .filter(pixel => is_painted(pixel, drawing))
+
+  showing = pixels.count(pixel => map_area.distance(pixel) == 0.0 and not is_painted(pixel, covers))
+  F64(showing) / F64(pixels.size)
 }
