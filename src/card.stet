@@ -21,7 +21,7 @@ pub fn draw(seed: u64) -> Text uses nothing {
   svg.document(1200, 1720, "{title}: {made.family.address}", [
     svg.rect(xy(1.0, 1.0), 1198.0, 1718.0, svg.outlined(paper), radius: 28.0),
     header(made.family),
-    scenery.draw(made.garden),
+    scenery.draw(made.garden, made.finds),
     weather.hail(made, seed),
     overlay.draw(made),
     svg.rect(view.corner, view.width, view.height, svg.pen(svg.ink, 2.0)),

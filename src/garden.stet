@@ -3,6 +3,7 @@ import random { Rng }
 import ./dice
 import ./family { Family }
 import ./space { Block, Point, at }
+import ./view
 
 // The family's own yard runs from (0, 0) to here. Behind it is a lane.
 pub const yard_width = 1100
@@ -85,6 +86,12 @@ pub data Garden {
   mat: Point,  // the middle of the trampoline
   tree: Tree,
   exits: List<Exit>,
+}
+
+// Returns the positions of the fixtures in the order that they're painted. The position after the
+// last fixture's is the tree's.
+pub fn Garden.back_to_front(self) -> List<Int> {
+  view.back_to_front(@fixtures.map(fixture => fixture.block) + [@tree.block()])
 }
 
 pub fn imagine(edit rng: Rng, family: Family) -> Garden {

@@ -279,7 +279,9 @@ test "whatever is moved near an exit, a map that has room for labels still shows
   }
 }
 
-fn map_of(made: Plan) -> List<Mark> { marks.read_parts([scenery.draw(made.garden), draw(made)]) }
+fn map_of(made: Plan) -> List<Mark> {
+  marks.read_parts([scenery.draw(made.garden, made.finds), draw(made)])
+}
 
 // Returns none if something already stands there.
 fn move_near(edit rng: Rng, take made: Plan, intruder: Intruder, exit: Exit) -> Plan? {

@@ -2,6 +2,8 @@
 import markup
 import ./fixtures
 import ./garden { Exit, Garden, yard_depth, yard_width }
+import ./plan { Find }
+import ./scraps
 import ./solids { face, level }
 import ./space { Block }
 import ./svg { flat, outlined }
@@ -9,15 +11,14 @@ import ./view
 
 pub const exit_green = "#0c8a4a"
 
-pub fn draw(yard: Garden) -> Html {
+pub fn draw(yard: Garden, finds: [Find]) -> Html {
+  left_out = scraps.among(yard, finds)
   var parts = ground() + yard.exits.map(floor_arrow)
-  for index in view.back_to_front(
-    yard.fixtures.map(fixture => fixture.block) + [yard.tree.block()]
-  ) {
-    parts.push(match yard.fixtures.get(index) {
-      some(fixture) => fixtures.draw(fixture)
-      none => fixtures.tree(yard.tree)
-    })
+  for index in yard.back_to_front() {
+    match yard.fixtures.get(index) {
+      some(fixture) => if not left_out.has(fixture) { parts.push(fixtures.draw(fixture)) }
+      none => parts.push(fixtures.tree(yard.tree))
+    }
   }
 
   svg.window(view.corner, view.width, view.height, parts)

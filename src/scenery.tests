@@ -2,7 +2,6 @@
 import random
 import ./family
 import ./marks { Mark, area_of, copies_of, only }
-import ./plan
 import ./samples { Sample, map_area }
 import ./view { project }
 
@@ -14,6 +13,10 @@ fn gardens_in(sample: Sample) -> List<Mark> {
 fn unmoved(drawing: Html, gardens: [Mark]) -> List<Mark> {
   wanted = marks.read_parts([drawing])
   only(copies_of([drawing], gardens).filter(found => found[0].points == wanted[0].points))
+}
+
+fn is_among(drawing: [Mark], gardens: [Mark]) -> Bool {
+  gardens.any(mark => mark.points == drawing[0].points)
 }
 
 test "the gardens are drawn as planned, under the arcs' ends and the exits" {
@@ -49,8 +52,10 @@ fn expect_true_gardens(sample: Sample) {
 }
 
 fn expect_nearer_things_in_front(yard: Garden, gardens: [Mark]) {
-  blocks = yard.fixtures.map(fixture => fixture.block) + [yard.tree.block()]
-  drawings = yard.fixtures.map(fixtures.draw) + [fixtures.tree(yard.tree)]
+  shown =
+    yard.fixtures.filter(fixture => is_among(marks.read_parts([fixtures.draw(fixture)]), gardens))
+  blocks = shown.map(fixture => fixture.block) + [yard.tree.block()]
+  drawings = shown.map(fixtures.draw) + [fixtures.tree(yard.tree)]
   painted =
     drawings.map(drawing => gardens.find(unmoved(drawing, gardens)[0]) else panic("it was found"))
   for index, block in blocks {
@@ -84,19 +89,18 @@ test "furniture shows about half of itself or more, and only what wouldn't is le
   owners = family.imagine(edit rng)
   for _ in 0..10 {
     yard = garden.imagine(edit rng, owners)
-    expect_no_scraps(yard, [], marks.read_parts([draw(yard)]), [])
+    expect_no_scraps(yard, [], marks.read_parts([draw(yard, [])]), [])
   }
 }
 
-fn expect_no_scraps(yard: Garden, finds: [plan.Find], gardens: [Mark], over_map: [Mark]) {
-  blocks = yard.fixtures.map(fixture => fixture.block) + [yard.tree.block()]
+fn expect_no_scraps(yard: Garden, finds: [Find], gardens: [Mark], over_map: [Mark]) {
   drawings = yard.fixtures.map(fixtures.draw) + [fixtures.tree(yard.tree)]
 
   // The dots of an arc are too small to hide anything.
   var in_front = over_map.filter(mark => mark.shape is not :circle or mark.fill == svg.ink)
-  for index in view.back_to_front(blocks).reversed() {
+  for index in yard.back_to_front().reversed() {
     drawing = marks.read_parts([drawings[index]])
-    is_drawn = gardens.any(mark => mark.points == drawing[0].points)
+    is_drawn = is_among(drawing, gardens)
     if yard.fixtures.get(index) is some(fixture) and may_be_left_out(fixture, finds) {
       share = share_showing(drawing, in_front)
       expect if is_drawn { share > 0.45 } else { share < 0.6 }
@@ -108,7 +112,7 @@ fn expect_no_scraps(yard: Garden, finds: [plan.Find], gardens: [Mark], over_map:
   }
 }
 
-fn may_be_left_out(fixture: garden.Fixture, finds: [plan.Find]) -> Bool {
+fn may_be_left_out(fixture: garden.Fixture, finds: [Find]) -> Bool {
   fixture.kind is not :house | :gutter | :fence | :hedge | :trampoline
     and not finds.any(find => find.place == fixture)
 }
