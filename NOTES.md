@@ -34,7 +34,8 @@ None.
 - A dot touches a hollow if their white edges do.
 - One stone strikes each hollow, where its arcs begin, and leaves the hollow's color plain. Hail is
   easy to see on a card that's 600 pixels wide, and no stone looks like a dot of an arc.
-- The young tree is drawn at the map's scale, with its year.
+- The young tree is drawn at the map's scale, with its year, in an inset near today's tree. A line
+  joins the two, unless it would have to cross an arc, a lost thing, a label or an exit.
 - A shed, greenhouse or ornament that holds no lost thing shows about half of itself or more, or is
   left out.
 - Words are text, which can be searched and copied.

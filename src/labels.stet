@@ -1,8 +1,8 @@
 // Finds a free spot on the map for each label, close to what it names.
-import ./garden { Exit, Garden }
+import ./garden { Exit, Garden, Tree }
 import ./plan { Plan }
 import ./sight
-import ./svg { Pixel }
+import ./svg { Pixel, xy }
 import ./view { project }
 
 pub data Patch { center: Pixel, width: F64, height: F64 }
@@ -16,13 +16,27 @@ fn Patch.overlaps(self, other: Patch) -> Bool {
     and (@center.y - other.center.y).abs() < (@height + other.height) / 2.0
 }
 
+fn Patch.fits_among(self, taken: [Patch]) -> Bool {
+  view.is_in_frame(@corner(), 6.0)
+    and view.is_in_frame(@corner().plus(@width, @height), 6.0)
+    and not taken.any(other => other.overlaps(self))
+}
+
+fn Patch.nearest_to(self, pixel: Pixel) -> Pixel {
+  corner = @corner()
+  xy(pixel.x.clamp(corner.x, corner.x + @width), pixel.y.clamp(corner.y, corner.y + @height))
+}
+
 // Where a belonging is drawn, so that it rests on the spot where it landed.
 pub fn resting_on(spot: Pixel) -> Patch { square(spot.plus(0.0, -12.0), 46.0) }
+
+pub data Line { from: Pixel, to: Pixel }
 
 pub data Labels {
   numbers: List<Patch>,  // one for each of `sight.tracks`
   exits: List<Patch>,
-  tree: Patch,
+  tree: Patch,    // the inset of the young tree
+  leader: Line?,  // from there to today's tree, if there's a way through
 }
 
 // Whether there's room between two patches, side to side or top to bottom.
@@ -90,33 +104,97 @@ pub fn place(made: Plan) -> Labels? {
     exits.push(try occupy(edit taken, sign_spots(exit), 104.0, 50.0))
   }
 
-  foot = project(made.garden.tree.block().center())
-  spots = [foot.plus(0.0, 17.0), foot.plus(70.0, -50.0), foot.plus(-70.0, -50.0)]
-  Labels { numbers, exits, tree: try occupy(edit taken, spots, 88.0, 22.0) }
+  if not has_room_by_trunk(made.garden.tree, taken) { return none }
+  tree = try find_inset(made.garden, taken)
+  Labels { numbers, exits, tree, leader: leader(tree, made.garden, taken) }
 }
 
-// What no label should cover: the trampoline, the exits, the young tree and the furniture.
+// Nothing is put in this room, but a search that didn't ask for it would give seeds other arcs.
+fn has_room_by_trunk(tree: Tree, taken: [Patch]) -> Bool {
+  foot = project(tree.block().center())
+  [foot.plus(0.0, 17.0), foot.plus(70.0, -50.0), foot.plus(-70.0, -50.0)].any(
+    center => Patch { center, width: 88.0, height: 22.0 }.fits_among(taken)
+  )
+}
+
+fn on_trunk(tree: Tree) -> Pixel { project(tree.block().center(50)) }
+
+// Returns the free place that's nearest to the trunk, among those with a clear line to it if there
+// are any. This looks over much of the map, so that no seed loses its arcs for want of room.
+fn find_inset(yard: Garden, taken: [Patch]) -> Patch? {
+  claim if result is some(inset) {
+    every other in taken { are_apart(other, inset) }
+  }
+
+  (trunk, crown) = (on_trunk(yard.tree), project(yard.tree.crown))
+  spots = List.filled_by(
+    61 * 61,
+    step => trunk.plus(F64(step % 61 - 30) * 12.0, F64(step / 61 - 30) * 12.0),
+  )
+
+  // A gap only looks like one if the fence shows on both sides of it.
+  posts = yard.exits.flat_map(
+    exit => [-90, 90].map(aside => square(project(exit.beyond(0, aside).plus(0, 0, 60)), 36.0))
+  )
+  foot = square(project(yard.tree.block().center()), 20.0)
+  var nearest: Patch? = none
+  for center in spots.sorted_by(spot => spot.distance(trunk)) {
+    inset = Patch { center, width: 86.0, height: 102.0 }
+    is_free = inset.nearest_to(crown).distance(crown) > F64(yard.tree.radius) * view.scale + 3.0
+      and not inset.overlaps(foot)
+      and inset.fits_among(posts)
+      and inset.fits_among(taken)
+    if is_free and leader(inset, yard, taken) is not none { return inset }
+    if is_free and nearest is none { nearest = inset }
+  }
+
+  nearest
+}
+
+// An inset points at the trunk, or at the crown if it's up beside that. Returns none if the line
+// would cross anything but furniture, which hems in many a trunk.
+fn leader(inset: Patch, yard: Garden, taken: [Patch]) -> Line? {
+  (crown, radius) = (project(yard.tree.crown), F64(yard.tree.radius) * view.scale)
+  to = if inset.center.y > crown.y + radius {
+    on_trunk(yard.tree)
+  } else {
+    crown.part_way(inset.center, 0.8 * radius / crown.distance(inset.center))
+  }
+
+  from = inset.nearest_to(to)
+  crossable = furniture(yard) + [trunk_patch(yard.tree)]
+  for step in 0..=100 {
+    piece = square(from.part_way(to, F64(step) / 100.0), 6.0)
+    if taken.any(other => other.overlaps(piece) and not crossable.has(other)) { return none }
+  }
+
+  Line { from, to }
+}
+
+// What no label should cover: the trampoline, the exits, the tree's trunk and the furniture.
 fn landmarks(yard: Garden) -> List<Patch> {
   var patches: List<Patch> = [
     Patch { center: project(yard.mat), width: 196.0, height: 116.0 },
-    Patch { center: project(yard.tree.block().center(100)), width: 46.0, height: 78.0 },
+    trunk_patch(yard.tree),
   ]
   for exit in yard.exits {
     for out in -150..=170 by 40 { patches.push(square(project(exit.beyond(out)), 22.0)) }
     patches += sight.way_out(exit).map(point => square(project(point), 3.0))
   }
 
-  for fixture in yard.fixtures.filter(fixture => fixture.kind.stands_free()) {
+  patches + furniture(yard)
+}
+
+fn trunk_patch(tree: Tree) -> Patch {
+  Patch { center: project(tree.block().center(100)), width: 46.0, height: 78.0 }
+}
+
+fn furniture(yard: Garden) -> List<Patch> {
+  yard.fixtures.filter(fixture => fixture.kind.stands_free()).map(fixture => {
     (width, depth, top) = (F64(fixture.kind.width), F64(fixture.kind.depth), F64(fixture.kind.top))
     center = project(fixture.block.center(fixture.block.top / 2))
-    patches.push(Patch {
-      center,
-      width: 0.4 * width + 0.15 * depth,
-      height: 0.25 * depth + 0.35 * top,
-    })
-  }
-
-  patches
+    Patch { center, width: 0.4 * width + 0.15 * depth, height: 0.25 * depth + 0.35 * top }
+  })
 }
 
 // A sign goes just past the tip of its arrow, or else alongside.
@@ -144,9 +222,7 @@ fn occupy(edit taken: List<Patch>, spots: [Pixel], width: F64, height: F64) -> P
 
   for center in spots {
     patch = Patch { center, width, height }
-    fits = view.is_in_frame(patch.corner(), 6.0)
-      and view.is_in_frame(patch.corner().plus(width, height), 6.0)
-    if fits and not taken.any(other => other.overlaps(patch)) {
+    if patch.fits_among(taken) {
       taken.push(patch)
       return patch
     }

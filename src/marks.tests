@@ -125,7 +125,7 @@ data Tag { name: Text, attributes: Map<Text, Text> }
 
 const known_attributes = [
   "cx", "cy", "d", "fill", "font-family", "font-size", "font-weight", "height", "r", "rx", "stroke",
-  "stroke-dasharray", "stroke-linecap", "stroke-linejoin", "stroke-width", "text-anchor",
+  "stroke-linecap", "stroke-linejoin", "stroke-width", "text-anchor",
   "transform", "viewBox", "width", "x", "xmlns", "y",
 ]
 

@@ -1,20 +1,22 @@
 // Draws what the card prints over the gardens: the arcs, what they lead to, and the labels.
 import markup
+import ./fixtures
 import ./garden { Exit, Tree }
-import ./labels { Patch }
+import ./labels { Labels, Line, Patch }
 import ./pictograms { color_of }
 import ./plan { Find, Plan }
 import ./scenery { exit_green }
 import ./sight
 import ./solids
-import ./svg { Font, Paint, Pixel, flat, ink, pen, white, xy }
+import ./svg { Font, Paint, Pixel, flat, ink, outlined, pen, white, xy }
 import ./view { project }
+
+// The sky of any picture that shows the past.
+pub const long_ago = "#fdf3cf"
 
 pub fn draw(made: Plan) -> Html {
   placed = labels.place(made) else panic("the search only returns a plan that has room for labels")
-  var parts: List<Html> = [
-    young_tree(made.garden.tree, made.family.still_missing.year, placed.tree),
-  ]
+  var parts: List<Html> = [young_tree(made.garden.tree, made.family.still_missing.year, placed)]
   for child, hollow in made.hollows {
     paint = Paint { fill: color_of(child), stroke: white, width: 1.5 }
     parts.push(solids.disc(hollow.seat.on(made.garden.mat), sight.hollow_radius, paint))
@@ -78,27 +80,25 @@ fn exit_sign(exit: Exit, patch: Patch) -> Html {
   ])
 }
 
-// The tree as it was, as a dashed outline that stands on `foot`.
-fn ghost_tree(foot: Pixel, crown: Pixel, radius: F64) -> Html {
-  trunk = [foot.plus(0.0, -2.0), crown]
-  Html.join([
-    svg.line(trunk, pen(white, 5.0)),
-    svg.dashed([
-      svg.line(trunk, pen(ink)),
-      svg.scalloped(svg.ring(crown, radius, 8), svg.outlined("#eef8dd")),
-    ]),
+// An inset that points at today's tree, and shows it as it was, at the map's scale.
+fn young_tree(tree: Tree, year: Int, placed: Labels) -> Html {
+  (young, patch) = (tree.back_then(), placed.tree)
+  foot = patch.corner().plus(patch.width / 2.0, 78.5)
+  crown = foot.plus(0.0, project(young.crown).y - project(young.block().center()).y)
+  svg.titled("The same tree in {year}", [
+    placed.leader.map(pointer) else Html.join([]),
+    svg.rect(patch.corner(), patch.width, patch.height, outlined(long_ago), radius: 7.0),
+    svg.path("M{foot}m-27 0a27 5 0 0 1 54 0a27 5 0 0 1-54 0z", flat("#c8e0a8")),
+    svg.rect(crown.plus(-2.8, 0.0), 5.6, foot.y - crown.y, outlined(fixtures.bark)),
+    fixtures.foliage(crown, F64(young.radius) * view.scale),
+    svg.text(foot.plus(0.0, 17.5), "Tree in {year}", Font { size: 12, anchor: :middle }),
   ])
 }
 
-fn young_tree(tree: Tree, year: Int, patch: Patch) -> Html {
-  young = tree.back_then()
+fn pointer(line: Line) -> Html {
   Html.join([
-    ghost_tree(
-      project(young.block().center()),
-      project(young.crown),
-      F64(young.radius) * view.scale - 2.0,
-    ),
-    svg.rect(patch.corner(), patch.width, patch.height, flat(white), radius: 5.0),
-    svg.text(patch.center.plus(0.0, 4.5), "Tree in {year}", Font { size: 13, anchor: :middle }),
+    svg.line([line.from, line.to], pen(white, 4.5)),
+    svg.line([line.from, line.to], pen(ink, 1.8)),
+    svg.circle(line.to, 2.6, flat(ink)),
   ])
 }

@@ -2,7 +2,6 @@
 import random { Rng }
 import ./dice
 import ./family { Loss }
-import ./fixtures
 import ./flight { Arc }
 import ./marks { Mark, area_of, copies_of, nearest, only }
 import ./outlines
@@ -122,17 +121,56 @@ fn expect_tree_then_and_now(made: Plan, map: [Mark]) {
   stop = project(made.over_tree.position(made.stop()))
   expect nearest(patches_of(loss.child, map), stop).center().distance(stop) < 0.5
 
-  // The young tree stands on today's trunk, and is as tall as the plan says.
-  (foot, top) = (
-    project(at(tree.crown.x, tree.crown.y)),
-    project(at(tree.crown.x, tree.crown.y, tree.old_height)),
-  )
-  crown = only(map.filter(mark => mark.fill == "#eef8dd"))
-  expect top.distance(xy(crown.center().x, crown.area.top)) < 6.0
-  expect map.any(mark => mark.stroke == ink and mark.points[0].distance(foot) < 3.0)
+  expect_young_tree(tree, loss.year, map)
+}
 
+fn expect_young_tree(tree: Tree, year: Int, map: [Mark]) {
+  drawing = map.filter(mark => mark.title == "The same tree in {year}")
+  inset = only(drawing.filter(mark => mark.fill == long_ago))
   label = only(map.filter(mark => mark.source.starts_with("Tree in")))
-  expect label.says("Tree in {loss.year}") and label.area.distance(foot) < 60.0
+  expect label.says("Tree in {year}") and inset.area.holds(label.area)
+
+  // It has today's bark and leaves, and is as tall as the plan says, at the map's scale.
+  trunk = only(drawing.filter(mark => mark.fill == fixtures.bark))
+  crown = only(drawing.filter(mark => mark.fill == fixtures.dark_leaf))
+  foot = project(at(tree.crown.x, tree.crown.y))
+  height = foot.y - project(at(tree.crown.x, tree.crown.y, tree.old_height)).y
+  expect (trunk.area.bottom - crown.area.top - height).abs() < 4.0
+  expect trunk.area.top < crown.area.bottom < trunk.area.bottom - 20.0
+  expect (trunk.center().x - crown.center().x).abs() < 1.0
+  expect inset.area.holds(area_of([trunk, crown])) and trunk.area.bottom < label.area.top
+
+  // It's clear of today's tree, and its line, if it has one, leads there.
+  today = marks.read_parts([fixtures.tree(tree)])
+  expect today.all(mark => mark.points.all(point => inset.area.distance(point) > 0.0))
+  line = leader_in(map) else return
+  (from, to) = (line.points[0], line.points[1])
+  expect inset.area.distance(from) < 0.1 and today.any(mark => mark.surrounds(to))
+
+  // The line crosses no arc, lost thing or label.
+  others = map.filter(mark => {
+    mark.title != inset.title
+      and (mark.stroke == white or mark.fill == exit_green)
+      and mark.area.overlaps(line.area.widened(9.0))
+  })
+
+  for step in 0..=100 {
+    expect others.all(mark => mark.distance(outlines.between(from, to, F64(step) / 100.0)) > 0.9)
+  }
+}
+
+fn leader_in(map: [Mark]) -> Mark? {
+  map.first_where(
+    mark => mark.title.starts_with("The same tree") and mark.fill == "none" and mark.stroke == ink
+  )
+}
+
+test "the young tree is a small tree of its own, even where there's no room beside the trunk" {
+  set_time_limit(120s)
+  sample = Sample(each(7, 42, 115, 240, 863, 954, 7387))
+  expect (leader_in(sample.marks) is none) == (sample.seed == 863)  // whose trunk is hemmed in
+  expect_true_map(sample)
+  expect what_covers_exits(sample.made, sample.marks) == []
 }
 
 fn expect_signs_at_exits(made: Plan, map: [Mark]) {
@@ -148,11 +186,11 @@ fn expect_signs_at_exits(made: Plan, map: [Mark]) {
   }
 }
 
-// The backgrounds of the numbers, the signs and the tree's label.
+// The backgrounds of the numbers, the signs and the young tree.
 fn labels_on(map: [Mark]) -> List<Mark> {
   map.filter(mark => match mark.shape {
     :circle => mark.fill == ink and mark.title == ""
-    :rect => mark.area.height() > 20.0
+    :rect => mark.area.height() > 20.0 and mark.fill != fixtures.bark
     :path | :text => false
   })
 }
@@ -325,6 +363,11 @@ fn what_covers_exits(made: Plan, drawn: [Mark]) -> List<Text> {
 
     way_out = ground.filter(pixel => arrow.surrounds(pixel))
     for mark in drawn[painted + 1..] {
+      if mark.title.starts_with("The same tree")
+          and way_out.any(pixel => mark.distance(pixel) < 0.0) {
+        colors.push(mark.stroke)
+      }
+
       is_speck = mark.shape is :circle and mark.area.width() < 9.0
       if mark.fill == "none" or is_speck or fencing.has(mark.source) { continue }
       if (mark.area.overlaps(arrow.area) and way_out.any(pixel => mark.surrounds(pixel)))

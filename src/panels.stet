@@ -52,7 +52,7 @@ fn tree_panel(made: Plan, finder: Parent) -> List<Html> {
     border(782.0),
     title(made.finds.size + 1, name_of(loss, made.family), 16),
     svg.text(xy(770.0, 25.0), "whereabouts unknown", Font { size: 14, anchor: :end }),
-    frame(11.0, 249.0, "#fdf3cf", vignettes.back_then(loss)),
+    frame(11.0, 249.0, overlay.long_ago, vignettes.back_then(loss)),
     frame(266.5, 249.0, "#c9d6e0", vignettes.today(loss)),
     frame(522.0, 249.0, dusk, vignettes.empty_handed(finder)),
     caption(135.5, "The tree was smaller then."),

@@ -15,13 +15,17 @@ pub fn Pixel.distance(self, other: Pixel) -> F64 {
   ((other.x - @x).powi(2) + (other.y - @y).powi(2)).sqrt()
 }
 
+pub fn Pixel.part_way(self, to: Pixel, share: F64) -> Pixel {
+  @plus((to.x - @x) * share, (to.y - @y) * share)
+}
+
 // How far it is to the nearest point of a straight line between two pixels.
 pub fn Pixel.distance_to_line(self, from: Pixel, to: Pixel) -> F64 {
   if from == to { return @distance(from) }
 
   (x, y) = (to.x - from.x, to.y - from.y)
   share = (((@x - from.x) * x + (@y - from.y) * y) / (x * x + y * y)).clamp(0.0, 1.0)
-  @distance(from.plus(share * x, share * y))
+  @distance(from.part_way(to, share))
 }
 
 // Moves in a direction that's given in degrees, clockwise from the right.
@@ -90,8 +94,6 @@ pub fn placed(at: Pixel, parts: [Html], scale: F64 = 1.0, degrees: F64 = 0.0) ->
   transform = "translate({at}) rotate({number(degrees)}) scale({number(scale)})"
   "<g transform='{transform}'>\n{parts}</g>\n"
 }
-
-pub fn dashed(parts: [Html]) -> Html { "<g stroke-dasharray='3 4'>\n{parts}</g>\n" }
 
 // Gives a part of the picture a name, for screen readers and tooltips.
 pub fn titled(title: Str, parts: [Html]) -> Html { "<g><title>{title}</title>\n{parts}</g>\n" }

@@ -21,3 +21,6 @@ expect_dots 3790954365 4963
 
 # Of the first 50, four had a dot on another child's hollow, or within half a pixel of it.
 expect_dots 461257320 $(seq 0 49 | grep -vxE '10|17|28|34')
+
+# These have little room around the tree for its inset.
+expect_dots 1830245671 214 863 5099
