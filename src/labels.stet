@@ -22,13 +22,18 @@ fn Patch.fits_among(self, taken: [Patch]) -> Bool {
     and not taken.any(other => other.overlaps(self))
 }
 
-fn Patch.nearest_to(self, pixel: Pixel) -> Pixel {
+pub fn Patch.nearest_to(self, pixel: Pixel) -> Pixel {
   corner = @corner()
   xy(pixel.x.clamp(corner.x, corner.x + @width), pixel.y.clamp(corner.y, corner.y + @height))
 }
 
 // Where a belonging is drawn, so that it rests on the spot where it landed.
 pub fn resting_on(spot: Pixel) -> Patch { square(spot.plus(0.0, -12.0), 46.0) }
+
+// The lost thing that an arc leads to, or the star where the tree stops it.
+pub fn end_of(track: sight.Track) -> Patch {
+  if track.is_stopped { square(track.end, 34.0) } else { resting_on(track.end) }
+}
 
 pub data Line { from: Pixel, to: Pixel }
 
@@ -66,12 +71,7 @@ pub fn place(made: Plan) -> Labels? {
   }
 
   tracks = sight.tracks(made)
-  ends = tracks.map(track => if track.is_stopped {
-    square(track.end, 34.0)
-  } else {
-    resting_on(track.end)
-  })
-
+  ends = tracks.map(end_of)
   if not sight.shows_exits(made.garden, ends.map(end => end.center)) { return none }
 
   var taken = landmarks(made.garden) + ends
@@ -172,7 +172,7 @@ fn leader(inset: Patch, yard: Garden, taken: [Patch]) -> Line? {
 }
 
 // What no label should cover: the trampoline, the exits, the tree's trunk and the furniture.
-fn landmarks(yard: Garden) -> List<Patch> {
+pub fn landmarks(yard: Garden) -> List<Patch> {
   var patches: List<Patch> = [
     Patch { center: project(yard.mat), width: 196.0, height: 116.0 },
     trunk_patch(yard.tree),

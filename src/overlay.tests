@@ -147,10 +147,10 @@ fn expect_young_tree(tree: Tree, year: Int, map: [Mark]) {
   (from, to) = (line.points[0], line.points[1])
   expect inset.area.distance(from) < 0.1 and today.any(mark => mark.surrounds(to))
 
-  // The line crosses no arc, lost thing or label.
+  // The line crosses no arc, lost thing, label or hailstone.
   others = map.filter(mark => {
     mark.title != inset.title
-      and (mark.stroke == white or mark.fill == exit_green)
+      and (mark.stroke == white or mark.fill == exit_green or mark.title == "Hailstone")
       and mark.area.overlaps(line.area.widened(9.0))
   })
 

@@ -107,7 +107,7 @@ fn how_it_works(made: Plan) -> List<Html> {
     svg.path("M34 104V72M166 104V72", pen("#7d8892", 4.0)),
     svg.path("M28 72H70C84 72 96 88 112 88S134 72 148 72H172", pen(fixtures.mat, 4.0)),
     svg.path("M78 74C90 79 99 88 112 88Q122 88 130 81", pen(color_of(loss.child), 5.0)),
-    svg.placed(xy(92.0, 64.0), [weather.hailstone(xy(0.0, 0.0))], scale: 2.0),
+    svg.placed(xy(90.0, 67.0), [weather.hailstone(xy(0.0, 0.0))], scale: 1.4),
     overlay.dotted(dots, color_of(loss.child)),
     svg.placed(xy(286.0, 77.0), [pictograms.draw(loss)]),
     svg.text(xy(170.0, 130.0), "In the event of hail, follow the dots.", Font {

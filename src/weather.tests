@@ -1,0 +1,71 @@
+// These tests read the hail on the finished card.
+import ./marks { Mark }
+import ./samples { Sample, map_area }
+import ./scenery
+
+fn is_hail(mark: Mark) -> Bool { mark.title == "Hailstone" }
+
+// The stones themselves, without their streaks.
+fn stones_in(drawn: [Mark]) -> List<Mark> {
+  drawn.filter(mark => is_hail(mark) and mark.fill == white)
+}
+
+test "hail is plain to see, and covers nothing, on the ticket's cards and the first few" {
+  set_time_limit(120s)
+  expect_true_hail(Sample(each(7, 42, 124, 254, 4963, 5052, 6803, 0, 1, 2)))
+}
+
+test "and so it is on any card" (seed: u64) {
+  set_time_limit(120s)
+  expect_true_hail(Sample(seed))
+}
+
+fn expect_true_hail(sample: Sample) {
+  expect_hail_is_plain(sample.over_map())
+  expect_nothing_under_hail(sample.marks)
+}
+
+// From 0 for black to 255 for white.
+fn lightness(color: Str) -> Int {
+  [1, 3, 5].sum(at => color[at..at + 2].parse_digits(16) else panic("{color} isn't a color")) / 3
+}
+
+fn expect_hail_is_plain(map: [Mark]) {
+  stones = stones_in(map)
+  expect 12 <= stones.size <= 44
+  expect map.filter(is_hail).all(mark => map_area.holds(mark.area))
+
+  // On a card that's 600 pixels wide, a stone is over 5 across. It's white and has corners and a
+  // dark edge, which no dot has.
+  for stone in stones {
+    expect min(stone.area.width(), stone.area.height()) > 10.0
+    expect stone.shape is :path and stone.points.size < 9
+    expect lightness(stone.stroke) < 100 and stone.stroke_width >= 1.5
+  }
+}
+
+// Whether any paint of a stone or its streaks, which are straight-edged, is on the other mark.
+fn touches(hail: Mark, other: Mark) -> Bool {
+  if not hail.area.widened(hail.stroke_width + other.stroke_width).overlaps(other.area) {
+    return false
+  }
+
+  if other.shape is :circle {
+    return hail.distance(other.center()) <= (other.area.width() + other.stroke_width) / 2.0
+  }
+
+  hail.points.any(point => other.distance(point) <= hail.stroke_width / 2.0)
+    or other.points.any(point => hail.distance(point) <= other.stroke_width / 2.0)
+}
+
+// This takes in the panels and the seating plan too.
+fn expect_nothing_under_hail(drawn: [Mark]) {
+  dots_and_numbers = drawn.filter(mark => mark.shape is :circle and mark.stroke == white)
+  things_and_inset = drawn.filter(mark => mark.title != "" and not is_hail(mark))
+  stars = drawn.filter(mark => mark.stroke == white and mark.points.size == 17)
+  words_and_exits = drawn.filter(mark => mark.shape is :text or mark.fill == scenery.exit_green)
+  precious = dots_and_numbers + things_and_inset + stars + words_and_exits
+  for mark in drawn.filter(is_hail) {
+    expect precious.filter(other => touches(mark, other)).map(other => other.fill) == []
+  }
+}
