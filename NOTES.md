@@ -34,6 +34,7 @@ None.
 - A dot touches a hollow if their white edges do.
 - One stone strikes each hollow, where its arcs begin, and leaves the hollow's color plain. Hail is
   easy to see on a card that's 600 pixels wide, and no stone looks like a dot of an arc.
+- The streaks behind a striking stone lean, shorten or are left off, to keep clear of the arcs.
 - The young tree is drawn at the map's scale, with its year, in an inset near today's tree. A line
   joins the two, unless it would have to cross an arc, a lost thing, a label or an exit.
 - A shed, greenhouse or ornament that holds no lost thing shows about half of itself or more, or is
@@ -42,8 +43,8 @@ None.
 - Lost things are numbered from left to right, and the tree comes last. They're drawn larger than life.
 - What went over the tree is named in the last panel, but the card never shows where it landed.
 - A yard has two or three exits, each last used in a different year.
-- From the gap to its tip, an exit's arrow may pass behind the fence or the hedge, and under dots and
-  hail, but nothing else covers it. Its tail, inside the yard, may be covered.
+- From the gap to its tip, an exit's arrow may pass behind the fence or the hedge, and under dots,
+  but nothing else covers it. Its tail, inside the yard, may be covered.
 - Things are lost between the ages of 6 and 15, and children move away at 18. No year is after 2021,
   and none depends on today's date.
 - `--out` replaces a file that's already there.

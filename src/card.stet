@@ -22,8 +22,8 @@ pub fn draw(seed: u64) -> Text uses nothing {
     svg.rect(xy(1.0, 1.0), 1198.0, 1718.0, svg.outlined(paper), radius: 28.0),
     header(made.family),
     scenery.draw(made.garden, made.finds),
-    weather.hail(made, seed),
     overlay.draw(made),
+    weather.hail(made, seed),
     svg.rect(view.corner, view.width, view.height, svg.pen(svg.ink, 2.0)),
     heading(30.0, "SEATING PLAN"),
     svg.placed(xy(30.0, 988.0), seating.draw(made)),

@@ -345,8 +345,7 @@ fn move_near(edit rng: Rng, take made: Plan, intruder: Intruder, exit: Exit) -> 
 }
 
 // Returns the color of each mark that's over an exit's arrow, from its gap to its tip, or is
-// printed over the middle of the gap. The arrow may pass behind the fence, and under dots and
-// hailstones.
+// printed over the middle of the gap. The arrow may pass behind the fence, and under dots.
 fn what_covers_exits(made: Plan, drawn: [Mark]) -> List<Text> {
   boundary = made.garden.fixtures.filter(fixture => fixture.kind is :fence | :hedge)
   fencing = Set.of(marks.read_parts(boundary.map(fixtures.draw)).map(mark => mark.source))

@@ -1,5 +1,6 @@
 // These tests read the hail on the finished card.
-import ./marks { Mark }
+import ./marks { Mark, only }
+import ./pictograms { color_of }
 import ./samples { Sample, map_area }
 import ./scenery
 
@@ -10,19 +11,40 @@ fn stones_in(drawn: [Mark]) -> List<Mark> {
   drawn.filter(mark => is_hail(mark) and mark.fill == white)
 }
 
-test "hail is plain to see, and covers nothing, on the ticket's cards and the first few" {
+test "hail strikes every hollow, is plain to see and covers nothing, on some chosen cards" {
   set_time_limit(120s)
   expect_true_hail(Sample(each(7, 42, 124, 254, 4963, 5052, 6803, 0, 1, 2)))
 }
 
-test "and so it is on any card" (seed: u64) {
+test "and so it does on any card" (seed: u64) {
   set_time_limit(120s)
   expect_true_hail(Sample(seed))
 }
 
 fn expect_true_hail(sample: Sample) {
   expect_hail_is_plain(sample.over_map())
+  expect_hollows_struck(sample.made, sample.over_map())
   expect_nothing_under_hail(sample.marks)
+}
+
+fn expect_hollows_struck(made: Plan, map: [Mark]) {
+  for child, hollow in made.hollows {
+    start = project(hollow.seat.on(made.garden.mat))
+    painted = map.find_where(mark => mark.fill == color_of(child) and mark.surrounds(start))
+      else panic("the hollow isn't drawn")
+    (worn, above) = (map[painted], map[painted + 1..].filter(is_hail))
+
+    // Just one stone is on it, and touches the spot where its arcs begin.
+    stone = only(stones_in(above).filter(mark => touches(mark, worn)))
+    expect worn.surrounds(stone.center()) and stone.distance(start) < 0.5
+
+    // Streaks that lead to other hollows keep off it, and over half of its color shows.
+    nearby = above.filter(mark => touches(mark, worn))
+    expect nearby.all(mark => mark.points.any(point => point.distance(stone.center()) < 11.0))
+    color =
+      worn.points.flat_map(edge => [0.35, 0.61, 0.79, 0.93].map(out => start.part_way(edge, out)))
+    expect 2 * color.count(pixel => nearby.all(mark => mark.distance(pixel) > 0.0)) > color.size
+  }
 }
 
 // From 0 for black to 255 for white.
