@@ -19,7 +19,8 @@ DejaVu Sans. Those four are the limit: on a machine with none of them, words may
 ## How it works
 A seed imagines a family (`family`). `search` then tries gardens (`garden`) until it has one where
 the bounces work (`flight`, `plan`), can be told apart (`sight`) and leave room for `labels`. `card`
-lays out the result, and the other modules in src/ draw its parts.
+lays out the result, and the other modules in src/ draw its parts. The hail (`weather`) fits in
+around the arcs, and furniture that would barely show is left out of the picture (`scraps`).
 
 ## What you can rely on
 The proofs are about a card's plan, and end where drawing begins. They cover runs that don't panic.
@@ -56,11 +57,17 @@ The tests also fly each stone again by Newton's laws.
 
 **Only tested:** that the search finds a garden for a seed (if it didn't, it would say so), that
 exits are real gaps with years that fit the children's ages, that the tree was at most half as tall
-back then, that a seed repeats, and the picture. For that, the tests read the finished SVG back
-(src/marks.tests), and expect that:
+back then, that a seed repeats and keeps its arcs between versions, and the picture. For that, the
+tests read the finished SVG back (src/marks.tests), and expect that:
 - On the map, the dots follow each flight from its hollow to its lost thing. The numbers match the
   panels, the exits and the young tree have the right years, and no label or lost thing covers
   another, or an arc that leads elsewhere. This is tried on generated seeds.
+- One stone strikes each hollow, and leaves over half of its color showing. Hail is falling, and no
+  stone or streak touches a dot, a lost thing, a label or an exit.
+- The young tree is as tall as the plan says, at the map's scale, in an inset that's clear of
+  today's tree.
+- A shed, greenhouse or ornament that holds no lost thing shows over 45% of itself, or is left out.
+  None is left out that would show 60%.
 - The gardens, the seating plan and the panels show what the plan says. This is tried on 12 seeds.
 - An exit shows on any map that's accepted, even after furniture, the tree or a lost thing is moved
   near it.
@@ -70,4 +77,4 @@ back then, that a seed repeats, and the picture. For that, the tests read the fi
 - No word runs into another, or off its sign or panel, even with the widest name and any belonging in
   any place. That goes by the widths of the four fonts named above.
 
-Whether a sandal looks like a sandal was only checked by eye.
+Whether a sandal looks like a sandal, or hail like hail, was only checked by eye.
