@@ -23,4 +23,4 @@ expect_dots 3790954365 4963
 expect_dots 461257320 $(seq 0 49 | grep -vxE '10|17|28|34')
 
 # These have little room around the tree for its inset.
-expect_dots 1830245671 214 863 5099
+expect_dots 840874778 214 863 5284
