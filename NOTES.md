@@ -12,15 +12,18 @@ None.
 4. Every child has a hollow of their own, and something to find.
 5. I can read the map: nothing hides an arc or a lost thing, and no label covers another, or an arc.
 6. Every exit is a real gap in the fence that I can see, and every year fits the children's ages.
-7. The same seed always gives the same card.
+7. The same seed always gives the same card, and so do the same seed and family file.
 8. I can follow every arc from its own child's hollow to its end: it touches no other hollow, and
    crosses no other arc.
 9. No word runs into another, or off its sign or panel, in Helvetica, Arial, Liberation Sans or
    DejaVu Sans.
 10. Every hollow is being struck by hail, and no stone covers an arc, a lost thing or a label.
+11. My own family's card says exactly what my file says: every name, year, belonging and place, with
+    nothing dropped or changed. It keeps all of the rules above.
 
 ## Other rules
-- A family has two, three or four children. Two have three things to find, and the others have four.
+- An imagined family has two, three or four children. Two have three things to find, and the others
+  have four.
 - The arc that stops at the tree isn't its child's find. That child also has an arc to a lost thing.
 - "The same way" means that arcs from one hollow leave equally steeply, and within 18 degrees of the
   way that the hollow leans. Only their speed is free.
@@ -45,6 +48,19 @@ None.
 - A yard has two or three exits, each last used in a different year.
 - From the gap to its tip, an exit's arrow may pass behind the fence or the hedge, and under dots,
   but nothing else covers it. Its tail, inside the yard, may be covered.
-- Things are lost between the ages of 6 and 15, and children move away at 18. No year is after 2021,
-  and none depends on today's date.
+- In an imagined family, things are lost between the ages of 6 and 15, children move away at 18, and
+  no year is after 2021. No year on any card depends on today's date.
+- Children are listed eldest first, and twins in the file's order. The order of a file's lines
+  changes nothing else.
+- The trampoline was in service from the year the eldest turned 6 to the year the youngest turned
+  15, stretched to take in every loss. Each exit was last used when the youngest was 9 to 15.
+- A thing with a place in the file is there, in this yard or next door, and the seed places the
+  others. Every mix of places gets a card on every seed, in ten seconds at most.
+- With fewer than four things to find, the spare room holds advice, none of it twice.
+- Long names and addresses are set smaller or on two lines, but never cut short or under 12 pixels.
+- Respelling a name or the address moves nothing on the map.
+- In a family file, `address`, `child` and `lost` are in lower case, a year is four digits, and a
+  name can't hold a comma. A tab isn't a space. A byte-order mark at the start is ignored.
+- Names that differ only in their capitals are different names. Two spaces in a row are printed as
+  two.
 - `--out` replaces a file that's already there.
