@@ -32,9 +32,7 @@ const streets: List<Text> = [
   "Reservoir Road", "Swift Crescent",
 ]
 
-pub data Child { name: Text, born: Int }
-
-pub fn Child.moved_out(self) -> Int { @born + 18 }
+pub data Child { name: Text, born: Int, moved_out: Int }
 
 // `child` is a position in the family's children.
 pub data Loss { child: Size, belonging: Belonging, year: Int }
@@ -46,9 +44,25 @@ pub data Family {
   still_missing: Loss,    // what went over the tree
 }
 
-pub fn Family.first_bounce(self) -> Int { @children[0].born + 6 }
+// The year that the youngest turned 15.
+pub fn Family.end_of_childhood(self) -> Int { @children[@children.size - 1].born + 15 }
 
-pub fn Family.last_bounce(self) -> Int { @children[@children.size - 1].born + 15 }
+// The trampoline was in service through all of their childhoods, and whenever something was lost.
+pub fn Family.first_bounce(self) -> Int {
+  claim result <= @still_missing.year and (every loss in @losses { result <= loss.year })
+
+  var year = min(@children[0].born + 6, @still_missing.year)
+  for loss in @losses { year = min(year, loss.year) }
+  year
+}
+
+pub fn Family.last_bounce(self) -> Int {
+  claim result >= @still_missing.year and (every loss in @losses { result >= loss.year })
+
+  var year = max(@end_of_childhood(), @still_missing.year)
+  for loss in @losses { year = max(year, loss.year) }
+  year
+}
 
 // A map has room for this many arcs. Six can seldom leave one mat without crossing.
 pub const most_losses = 5
@@ -61,7 +75,7 @@ spec fn is_in_childhood(loss: Loss, children: [Child]) -> Bool {
 pub spec fn years_fit(family: Family) -> Bool {
   is_in_childhood(family.still_missing, family.children)
     and (every loss in family.losses { is_in_childhood(loss, family.children) })
-    and (every child in family.children { child.born + 18 <= 2021 })
+    and (every child in family.children { child.born + 18 == child.moved_out <= 2021 })
 }
 
 pub fn imagine(edit rng: Rng) -> Family {
@@ -71,9 +85,9 @@ pub fn imagine(edit rng: Rng) -> Family {
   var children = List<Child>(), born = rng.between(1986, 1994)
   for index, name in dice.shuffled(edit rng, names)[..count] {
     invariant children.size == index and born <= 1994 + 3 * index
-    invariant every child in children { child.born <= 2003 }
+    invariant every child in children { child.born + 18 == child.moved_out <= 2021 }
 
-    children.push(Child { name, born })
+    children.push(Child { name, born, moved_out: born + 18 })
     born += rng.between(2, 3)
   }
 

@@ -163,7 +163,7 @@ fn Garden.enclose(edit self, edit rng: Rng, family: Family) {
     if index < gap_count {
       resume += gap_width
       gap = side.stretch(:fence, split, resume).block
-      @exits.push(Exit { side, gap, last_used: family.last_bounce() - years_early[index] })
+      @exits.push(Exit { side, gap, last_used: family.end_of_childhood() - years_early[index] })
     }
 
     @fixtures.push(side.stretch(:fence, start, fence_end))

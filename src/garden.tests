@@ -38,6 +38,14 @@ test "each exit was last used in a year of its own, while a child was 9 to 15" (
   }
 }
 
+test "a loss that comes long after childhood doesn't move the exits' years" (seed: u64) {
+  var owners = sample(seed).0, rng = random.new(seed)
+  owners.still_missing.year = 2099
+  for exit in imagine(edit rng, owners).exits {
+    expect owners.children.any(child => 9 <= exit.last_used - child.born <= 15)
+  }
+}
+
 test "the tree has at least doubled in height" (seed: u64) {
   tree = sample(seed).1.tree
   expect 2 * tree.back_then().block().top <= tree.block().top

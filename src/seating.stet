@@ -91,7 +91,7 @@ fn passenger(made: Plan, child: Size) -> List<Html> {
     svg.rect(xy(22.0, -13.0), 40.0, 26.0, flat(color_of(child)), radius: 13.0),
     seat_number(xy(42.0, 0.0), made.hollows[child].seat),
     svg.text(xy(74.0, 6.0), person.name, Font { size: 18, is_bold: true }),
-    svg.text(xy(318.0, 6.0), "Moved away {person.moved_out()}", Font { size: 15, anchor: :end }),
+    svg.text(xy(318.0, 6.0), "Moved away {person.moved_out}", Font { size: 15, anchor: :end }),
   ]
 }
 
