@@ -1,6 +1,7 @@
 // Who lived here, and what they lost.
 import random { Rng }
 import ./dice
+import ./garden { Kind }
 
 // A belonging is lost between the two ages. One remark is printed under the parent who holds it.
 pub table Belonging | label: Str      | youngest: Int | oldest: Int | remark: Str                       | other_remark: Str {
@@ -34,8 +35,9 @@ const streets: List<Text> = [
 
 pub data Child { name: Text, born: Int, moved_out: Int }
 
-// `child` is a position in the family's children.
-pub data Loss { child: Size, belonging: Belonging, year: Int }
+// `child` is a position in the family's children. `place` is where the thing is, if anyone
+// remembers, and otherwise the seed chooses.
+pub data Loss { child: Size, belonging: Belonging, year: Int, place: Kind? = none }
 
 pub data Family {
   address: Text,
