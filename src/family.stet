@@ -46,6 +46,13 @@ pub data Family {
   still_missing: Loss,    // what went over the tree
 }
 
+pub fn Family.losses_of(self, child: Size) -> List<Loss> {
+  @losses.filter(loss => loss.child == child)
+}
+
+// The places where things are known to be, which the garden has to have.
+pub fn Family.places(self) -> List<Kind> { @losses.filter_map(loss => loss.place) }
+
 // The year that the youngest turned 15.
 pub fn Family.end_of_childhood(self) -> Int { @children[@children.size - 1].born + 15 }
 

@@ -105,7 +105,7 @@ pub fn imagine(edit rng: Rng, family: Family) -> Garden {
 
   for plot in -1..=1 { garden.build_house(edit rng, plot * yard_width) }
   garden.enclose(edit rng, family)
-  garden.furnish(edit rng)
+  garden.furnish(edit rng, family.places())
   garden
 }
 
@@ -171,11 +171,26 @@ fn Garden.enclose(edit self, edit rng: Rng, family: Family) {
   }
 }
 
-// Deals out a shed and five other things, so that each of the three yards gets two.
-fn Garden.furnish(edit self, edit rng: Rng) {
+// How far furniture may stand from the family's yard, on the left and on the right.
+const leftmost = -720
+const rightmost = yard_width + 800
+
+// How many pieces are dealt, if the search has this many more to find room for.
+table pieces_beside(awaited: Int) -> Size {
+  0    => 6
+  1    => 5
+  2    => 3
+  3    => 1
+  else => 0
+}
+
+// Deals out a shed and five other things, so that each of the three yards gets two. Furniture where
+// something is known to be is left for the search to put in.
+fn Garden.furnish(edit self, edit rng: Rng, known: [Kind]) {
   extras: List<Kind> = [:greenhouse, :pond, :cabbages, :flowers, :birdbath, :barrel, :doghouse]
-  yards = dice.shuffled(edit rng, [(-720, 0), (0, yard_width), (yard_width, yard_width + 800)])
-  for index, kind in [Kind.shed] + dice.shuffled(edit rng, extras)[..5] {
+  yards = dice.shuffled(edit rng, [(leftmost, 0), (0, yard_width), (yard_width, rightmost)])
+  spare = ([Kind.shed] + dice.shuffled(edit rng, extras)).filter(kind => not known.has(kind))
+  for index, kind in spare[..pieces_beside(known.count(kind => kind.stands_free()))] {
     (left, right) = yards[index % yards.size]
     if @find_room(edit rng, kind, left, right) is some(block) {
       @fixtures.push(Fixture { kind, block, look: rng.below(60) })
@@ -185,17 +200,35 @@ fn Garden.furnish(edit self, edit rng: Rng) {
 
 // Returns none if the yard is too full, and then it's better off without.
 fn Garden.find_room(self, edit rng: Rng, kind: Kind, left: Int, right: Int) -> Block? {
+  for _ in 0..40 {
+    block = kind.block_between(edit rng, left, right)
+    if @has_room_for(block) { return block }
+  }
+
+  none
+}
+
+fn Kind.block_between(self, edit rng: Rng, left: Int, right: Int) -> Block {
+  x = rng.between(left + @width / 2, right - @width / 2)
+  @block_at(at(x, rng.between(130, yard_depth - 150 - @depth) + @depth / 2))
+}
+
+// Returns some ways to add a piece of furniture, in any of the three yards. There's room for each,
+// but they may overlap one another.
+pub fn Garden.sites_for(self, edit rng: Rng, kind: Kind) -> List<Fixture> {
+  look = rng.below(60)
+  List
+    .filled_by(300, _ => kind.block_between(edit rng, leftmost, rightmost))
+    .filter(block => @has_room_for(block))
+    .map(block => Fixture { kind, block, look })
+}
+
+pub fn Garden.has_room_for(self, block: Block) -> Bool {
+  if @fixtures.any(other => other.block.overlaps(block.widened(55))) { return false }
+
   // An exit needs space for its sign, and the ground behind the tree can't be seen from the lane.
   reserved = @exits.map(exit => Block.around(exit.beyond(330), 260, 200, 0))
     + @exits.map(exit => exit.gap.widened(190))
     + [@tree.block().widened(30), Block.around(@tree.crown.plus(-260, -520), 340, 520, 0)]
-  for _ in 0..40 {
-    x = rng.between(left + kind.width / 2, right - kind.width / 2)
-    block = kind.block_at(at(x, rng.between(130, yard_depth - 150 - kind.depth) + kind.depth / 2))
-    is_free = not reserved.any(other => other.overlaps(block))
-      and not @fixtures.any(other => other.block.overlaps(block.widened(55)))
-    if is_free { return block }
-  }
-
-  none
+  not reserved.any(other => other.overlaps(block))
 }

@@ -209,16 +209,25 @@ pub spec fn finds_are_the_losses(plan: Plan) -> Bool {
     and (every loss in plan.family.losses { plan.finds.any(find => find.loss == loss) })
 }
 
+// Whatever has a place that someone remembers is in a place of that kind.
+pub spec fn places_are_kept(plan: Plan) -> Bool {
+  every find in plan.finds {
+    if find.loss.place is some(kind) { find.place.kind == kind }
+  }
+}
+
 pub fn Plan.is_sound(self) -> Bool {
   claim if result { bounces_are_believable(self) }
   claim if result { nothing_is_pierced(self) }
   claim if result { tree_stops_just_one(self) }
   claim if result { nobody_is_left_out(self) }
   claim if result { finds_are_the_losses(self) }
+  claim if result { places_are_kept(self) }
 
   @provides_for_everyone()
     and @finds.all(find => @family.losses.has(find.loss))
     and @family.losses.all(loss => @finds.any(find => find.loss == loss))
+    and @finds.all(find => (find.loss.place else find.place.kind) == find.place.kind)
     and @finds.all(find => @has_thrown(find.loss, find.arc))
     and @finds.all(find => find.arrives(@garden))
     // An arc can miss the tree's block by so little that `strike`, which rounds, still stops it.

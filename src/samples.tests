@@ -1,6 +1,10 @@
 // For tests: a finished card as a reader sees it, beside the plan that it should show.
+import random
 import ./card
-import ./family { Loss }
+import ./dice
+import ./family { Belonging, Family, Loss }
+import ./family_file
+import ./garden { Kind }
 import ./marks { Area, Mark, only }
 import ./plan { Plan }
 import ./search
@@ -49,4 +53,28 @@ pub fn Sample.panel_of(self, loss: Loss) -> List<Mark> {
 
 pub fn numbers_in(marks: [Mark]) -> List<Mark> {
   marks.filter(mark => mark.shape is :text and mark.source.to_int() is some(1..=99))
+}
+
+// Returns a family that a file could describe: of any size, with any years, and with most of its
+// places remembered.
+pub fn any_family(seed: u64) -> Family {
+  var rng = random.stream(seed, 9), lines: List<Text> = ["address: 14 Larch Avenue"], lost = 0
+  belongings = dice.shuffled(edit rng, Belonging.all)
+  places =
+    dice.shuffled(edit rng, Kind.all.filter_map(kind => kind.place.map(words => Text(words[7..]))))
+  names = dice.shuffled(edit rng, ["Ada", "Ben", "Cleo", "Dev"])
+  counts = dice.pick(edit rng, ["2", "21", "22", "211", "221", "2111"])
+  for child, count in counts.bytes {
+    born = rng.between(1900, 2070)
+    moved_out = born + rng.between(16, 29)
+    lines.push("child: {names[child]}, {born}, {moved_out}")
+    for _ in '0'..count {
+      place = if lost == 0 { ", tree" } else if rng.chance(0.75) { ", {places[lost]}" } else { "" }
+      year = rng.between(born + 3, moved_out)
+      lines.push("lost: {names[child]}, {belongings[lost].label}, {year}{place}")
+      lost += 1
+    }
+  }
+
+  family_file.read(lines.join("\n"))
 }

@@ -1,36 +1,43 @@
 // Finds a plan for a seed, by trying hollows in a garden, and another garden if those run out.
+part fitting
+
 import random { Rng }
 import ./dice
 import ./family { Family, Loss }
 import ./flight { Arc }
 import ./garden { Fixture, Garden }
 import ./labels
-import ./plan { Find, Hollow, Plan }
+import ./plan { Find, Hollow, Plan, Seat }
 import ./sight { Track }
 import ./space { Point, at }
 import ./view
 
-// The hardest families suit about one garden in 200, so no seed should come near this.
-const most_gardens = 20_000
+// The hardest mix of places suits about one garden in 1,000, so no seed should come near this.
+const most_gardens = 200_000
 const tries_per_child = 250
 
 // How far a hollow may lean from straight out of the mat, in degrees.
 pub const widest_lean = 80.0
 
+const seats = plan.seats()
+
 pub data NoGarden {}
 
-pub fn plan_for(seed: u64) -> Plan {
+// The seed imagines a family, unless it's given one.
+pub fn plan_for(seed: u64, ours: Family? = none) -> Plan {
   claim if succeeds { plan.bounces_are_believable(result) }
   claim if succeeds { plan.nothing_is_pierced(result) }
   claim if succeeds { plan.tree_stops_just_one(result) }
   claim if succeeds { plan.nobody_is_left_out(result) }
-  claim if succeeds { family.years_fit(result.family) }
+  claim if succeeds and ours is none { family.years_fit(result.family) }
+  claim if succeeds and ours is some(given) { result.family == given }
   claim if succeeds { plan.finds_are_the_losses(result) }
+  claim if succeeds { plan.places_are_kept(result) }
   claim if succeeds { sight.can_follow_arcs(result) }
   claim if succeeds { labels.place(result) is not none }
 
   var rng = random.new(seed)
-  owners = family.imagine(edit rng)
+  owners = ours else family.imagine(edit rng)
   for _ in 0..most_gardens {
     proposal = propose(edit rng, owners) else continue
     if proposal.is_sound() and is_readable(proposal) { return proposal }
@@ -52,6 +59,8 @@ fn propose(edit rng: Rng, owners: Family) -> Plan? {
   yard = garden.imagine(edit rng, owners)
   if not sight.is_open(yard) { return none }
 
+  if not owners.places().is_empty() { return fit(edit rng, owners, yard) }
+
   var shares = List<Share>()
 
   // The child whose hollow has to face the tree has the least choice, and so goes first.
@@ -60,6 +69,10 @@ fn propose(edit rng: Rng, owners: Family) -> Plan? {
     shares.push(try seat_child(edit rng, owners, child, yard, shares))
   }
 
+  assemble(owners, yard, shares)
+}
+
+fn assemble(owners: Family, yard: Garden, take shares: List<Share>) -> Plan {
   over_tree = shares[0].over_tree else panic("the first child to be seated faces the tree")
   shares.sort_by(share => share.child)
   Plan {
@@ -71,11 +84,15 @@ fn propose(edit rng: Rng, owners: Family) -> Plan? {
   }
 }
 
+// A thing to find, and the places where it could be.
+data Errand { loss: Loss, places: List<Fixture> }
+
 fn seat_child(edit rng: Rng, owners: Family, child: Size, yard: Garden, seated: [Share]) -> Share? {
   places = yard.fixtures.filter(fixture => fixture.kind.place is not none)
+  errands = owners.losses_of(child).map(loss => Errand { loss, places })
   drawn = seated.flat_map(other => other.tracks(yard))
   for _ in 0..tries_per_child {
-    share = try_hollow(edit rng, owners, child, yard, places) else continue
+    share = try_hollow(edit rng, owners, child, yard, seats, errands) else continue
     if has_room(share, seated, yard)
         and flies_clear(share, yard)
         and reads_well(share, drawn, yard) {
@@ -91,12 +108,13 @@ fn try_hollow(
   owners: Family,
   child: Size,
   yard: Garden,
-  places: [Fixture],
+  free_seats: [Seat],
+  errands: [Errand],
 ) -> Share? {
-  (seat, slope) = (dice.pick(edit rng, plan.seats()), rng.between(140, 290))
+  (seat, slope) = (dice.pick(edit rng, free_seats), rng.between(140, 290))
   start = seat.on(yard.mat)
   var finds = List<Find>(), over_tree: Arc? = none
-  for loss in owners.losses.filter(loss => loss.child == child) {
+  for Errand { loss, places } in errands {
     place = dice.pick(edit rng, places)
     finds.push(Find { loss, arc: try flight.launch(start, perch(edit rng, place), slope), place })
   }
@@ -141,9 +159,13 @@ fn past_tree(edit rng: Rng, start: Point, yard: Garden) -> Point {
 fn has_room(share: Share, seated: [Share], yard: Garden) -> Bool {
   spot = share.hollow.seat.on(yard.mat)
   kinds = (seated.flat_map(other => other.finds) + share.finds).map(find => find.place.kind)
-  seated.all(other => other.hollow.seat.on(yard.mat).distance(spot) > 100)
+  is_free(share.hollow.seat, seated, yard)
     and space.turn(yard.mat.bearing(spot), share.hollow.bearing).abs() <= widest_lean
     and Set.of(kinds).size == kinds.size
+}
+
+fn is_free(seat: Seat, seated: [Share], yard: Garden) -> Bool {
+  seated.all(other => other.hollow.seat.on(yard.mat).distance(seat.on(yard.mat)) > 100)
 }
 
 fn flies_clear(share: Share, yard: Garden) -> Bool {
@@ -151,11 +173,13 @@ fn flies_clear(share: Share, yard: Garden) -> Bool {
   share.finds.all(find => find.arrives(yard))
 }
 
-fn Share.tracks(self, yard: Garden) -> List<Track> {
+fn Share.arcs(self) -> List<Arc> {
   var arcs = @finds.map(find => find.arc)
   if @over_tree is some(arc) { arcs.push(arc) }
-  arcs.map(arc => Track(arc, yard))
+  arcs
 }
+
+fn Share.tracks(self, yard: Garden) -> List<Track> { @arcs().map(arc => Track(arc, yard)) }
 
 fn reads_well(share: Share, drawn: [Track], yard: Garden) -> Bool {
   tracks = share.tracks(yard)

@@ -1,3 +1,5 @@
+import ./samples
+
 // A stone that's flown by Newton's laws, in meters and seconds, without the program's arithmetic.
 data Stone { x: F64, y: F64, z: F64, vx: F64, vy: F64, vz: F64 }
 
@@ -52,7 +54,10 @@ fn expect_clean_bounce(made: Plan, child: Size, trail: [Stone]) {
 
 test "real stones reach the lost things, apart from the one that the tree stops" (seed: u64) {
   set_time_limit(120s)
-  made = plan_for(seed)
+  expect_real_flights(plan_for(seed))
+}
+
+fn expect_real_flights(made: Plan) {
   tree = made.garden.tree
   for find in made.finds {
     trail = fly(made, find.loss.child, find.arc.to)
@@ -110,6 +115,7 @@ type Flaw =
   | child_left_out
   | wrong_year
   | loss_not_found
+  | wrong_place
   | shared_seat
   | hollow_faces_away
   | wall_in_the_way
@@ -125,6 +131,11 @@ test "the final check refuses a plan with any one flaw" {
     :child_left_out => made.finds.retain(find => find.loss.child != 0)
     :wrong_year => made.finds[0].loss.year += 20
     :loss_not_found => made.family.losses.push(made.family.still_missing)
+    :wrong_place => {
+      index = made.family.losses.find(made.finds[0].loss) else panic("the family lost it")
+      made.family.losses[index].place = :pond
+      made.finds[0].loss.place = :pond
+    }
     :shared_seat => made.hollows[0].seat = made.hollows[1].seat
     :hollow_faces_away => made.hollows[0].bearing += 40.0
     :wall_in_the_way => {
@@ -137,4 +148,27 @@ test "the final check refuses a plan with any one flaw" {
   }
 
   expect not made.is_sound()
+}
+
+test "any family's things are in their places, by real flights that can be seen" (seed: u64) {
+  set_time_limit(120s)
+  owners = samples.any_family(seed)
+  made = plan_for(seed, owners)
+  expect made.family == owners
+  expect_real_flights(made)
+  expect made.finds.all(find => find.loss.place is none or find.loss.place == find.place.kind)
+  expect sight.is_open(made.garden)
+    and sight.tracks(made).all(track => track.is_in_view(made.garden))
+
+  // No two things are in the same kind of place, and no furniture is there twice or on another's
+  // ground.
+  expect Set.of(made.finds.map(find => find.place.kind)).size == made.finds.size
+  fixtures = made.garden.fixtures
+  for index, fixture in fixtures {
+    expect not fixture.block.overlaps(made.garden.tree.block())
+    for other in fixtures[..index] {
+      expect not other.block.overlaps(fixture.block)
+      expect other.kind != fixture.kind or not fixture.kind.stands_free()
+    }
+  }
 }

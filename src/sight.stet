@@ -123,6 +123,13 @@ pub fn Track.is_in_view(self, yard: Garden) -> Bool {
     )
 }
 
+// A quick look at a landing spot, to save trying arcs that `is_in_view` would refuse for it.
+pub fn could_end_at(spot: Point, yard: Garden) -> Bool {
+  view.is_in_frame(project(spot), 45.0)
+    and not is_hidden(spot, yard)
+    and not is_against_crown(spot, yard, 26.0)
+}
+
 pub fn Track.comes_within(self, distance: F64, pixel: Pixel) -> Bool {
   @dots.any(dot => dot.distance(pixel) < distance)
 }
@@ -151,6 +158,21 @@ fn Track.crowds(self, other: Track) -> Bool {
 }
 
 pub fn Track.tangles_with(self, other: Track) -> Bool { @crowds(other) or other.crowds(self) }
+
+// A quick guess at whether one hollow's arcs would tangle with each other, or with those that are
+// drawn. It looks at a few points of each flight, where a track looks at hundreds.
+pub fn seem_to_tangle(arcs: [Arc], drawn: [Track]) -> Bool {
+  sketches =
+    arcs.map(arc => List.filled_by(33, step => project(arc.position(flight.ticks * step / 32))))
+  if sketches is [first, second] {
+    // These stand for what `crowds` asks. The second arc may be the tree's, which is cut short.
+    parted = first[11..].all(pixel => second.all(other => other.distance(pixel) > 18.0))
+      and second[8..].all(pixel => first.all(other => other.distance(pixel) > 15.0))
+    if not parted or second.any(pixel => pixel.distance(first[32]) < 55.0) { return true }
+  }
+
+  drawn.any(track => sketches.any(sketch => sketch.any(pixel => track.comes_within(15.0, pixel))))
+}
 
 // A hollow is too small for an arc to cross it without a dot near its edge.
 fn Track.touches_hollow(self, center: Point) -> Bool {

@@ -1,0 +1,90 @@
+// Seats a family that remembers where things are. A garden that's furnished by chance almost never
+// suits one, so each child tries sites for their own furniture, along with their hollow.
+part of search
+
+// Few gardens can seat the child who faces the tree, so the others get several goes at one that
+// can.
+const goes_per_garden = 10
+
+fn fit(edit rng: Rng, owners: Family, take yard: Garden) -> Plan? {
+  first = try fit_child(edit rng, owners, owners.still_missing.child, edit yard, [])
+  for _ in 0..goes_per_garden {
+    if fit_others(edit rng, owners, yard, first) is some(made) { return made }
+  }
+
+  none
+}
+
+fn fit_others(edit rng: Rng, owners: Family, take yard: Garden, first: Share) -> Plan? {
+  everyone = List.filled_by(owners.children.size, child => Size(child))
+  others = dice.shuffled(edit rng, everyone.filter(child => child != first.child))
+  var shares: List<Share> = [first]
+
+  // A child with two things to find has less choice, and so goes sooner.
+  for child in others.sorted_by(child => -owners.losses_of(child).size) {
+    shares.push(try fit_child(edit rng, owners, child, edit yard, shares))
+  }
+
+  assemble(owners, yard, shares)
+}
+
+// Adds the child's furniture to the garden, if it finds them a seat.
+fn fit_child(
+  edit rng: Rng,
+  owners: Family,
+  child: Size,
+  edit yard: Garden,
+  seated: [Share],
+) -> Share? {
+  free_seats = seats.filter(seat => is_free(seat, seated, yard))
+  errands = owners.losses_of(child)
+    .map(loss => Errand { loss, places: places_for(edit rng, loss, owners, yard) })
+  if free_seats.is_empty() or errands.any(errand => errand.places.is_empty()) { return none }
+
+  drawn = seated.flat_map(other => other.tracks(yard))
+  for _ in 0..tries_per_child {
+    share = try_hollow(edit rng, owners, child, yard, free_seats, errands) else continue
+    if not has_room(share, seated, yard) or sight.seem_to_tangle(share.arcs(), drawn) { continue }
+
+    furnished = with_places(copy yard, share) else continue
+    if flies_clear(share, furnished)
+        and reads_well(share, drawn, furnished)
+        and is_undisturbed(furnished, seated, drawn)
+        // Labels only get harder to place, so there's no use in going on without room for these.
+        and labels.place(assemble(owners, furnished, seated + [share])) is not none {
+      yard = furnished
+      return share
+    }
+  }
+
+  none
+}
+
+fn places_for(edit rng: Rng, loss: Loss, owners: Family, yard: Garden) -> List<Fixture> {
+  match loss.place {
+    some(kind) if kind.stands_free() => yard.sites_for(edit rng, kind)
+      .filter(site => sight.could_end_at(site.block.center(site.block.top), yard))
+    some(kind) => yard.fixtures.filter(fixture => fixture.kind == kind)
+    none => yard.fixtures.filter(
+      fixture => fixture.kind.place is not none and not owners.places().has(fixture.kind)
+    )
+  }
+}
+
+// Returns the garden with any furniture that this share brings, if there's room for that.
+fn with_places(take yard: Garden, share: Share) -> Garden? {
+  for find in share.finds {
+    if yard.fixtures.has(find.place) { continue }
+    if not yard.has_room_for(find.place.block) { return none }
+    yard.fixtures.push(find.place)
+  }
+
+  yard
+}
+
+// New furniture mustn't hide anything, or get in the way of the children who are already seated.
+fn is_undisturbed(yard: Garden, seated: [Share], drawn: [Track]) -> Bool {
+  sight.is_open(yard)
+    and drawn.all(track => track.is_in_view(yard))
+    and seated.all(share => flies_clear(share, yard))
+}
