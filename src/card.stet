@@ -16,8 +16,8 @@ const gold = "#f4c430"
 const paper = "#fbf9f3"
 const title = "Where Everything Landed"
 
-pub fn draw(seed: u64) -> Text uses nothing {
-  made = search.plan_for(seed)
+pub fn draw(seed: u64, ours: Family? = none) -> Text uses nothing {
+  made = search.plan_for(seed, ours)
   svg.document(1200, 1720, "{title}: {made.family.address}", [
     svg.rect(xy(1.0, 1.0), 1198.0, 1718.0, svg.outlined(paper), radius: 28.0),
     header(made.family),

@@ -10,7 +10,7 @@ pub const leaf = "#7fb069"
 pub const dark_leaf = "#5d9455"
 pub const privet = "#aec878"
 pub const dark_privet = "#8aab5c"
-const wood = "#e3c79c"
+pub const wood = "#e3c79c"
 pub const bark = "#96714f"
 pub const water = "#a5d6ea"
 pub const glass = "#d9eff2"

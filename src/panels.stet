@@ -25,24 +25,41 @@ const pauses = [
 
 pub fn draw(made: Plan, finder: Parent) -> List<Html> {
   var parts = List<Html>()
-  for index in 0..made.finds.size {
+  for index, pause in pauses {
     corner = xy(397.0 * F64(index % 2), 228.0 * F64(index / 2))
-    parts.push(svg.placed(corner, find_panel(made, index, finder)))
+    panel = if index < made.finds.size {
+      find_panel(made, index, finder)
+    } else {
+      advice_panel(Advice.all[index - 1], pause.sky)
+    }
+
+    parts.push(svg.placed(corner, panel))
   }
 
-  if made.finds.size < pauses.size { parts.push(svg.placed(xy(397.0, 228.0), advice_panel())) }
   parts + [svg.placed(xy(0.0, 456.0), tree_panel(made, finder))]
 }
 
-// This fills the fourth place when a small family has only three things to find.
-fn advice_panel() -> List<Html> {
+// These fill the second, third and fourth places, when there aren't that many things to find.
+table Advice | heading: Str     | first: Str              | second: Str {
+  waiting    | "While you wait" | "Put the kettle on."    | "Stay near the phone."
+  visiting   | "If they visit"  | "Keep the exits clear." | "Set an extra place."
+  always     | "At all times"   | "Leave it where it is." | "Leave a light on."
+}
+
+fn advice_panel(advice: Advice, sky: Str) -> List<Html> {
+  (first, second, second_sky) = match advice {
+    :waiting => (vignettes.kettle(), vignettes.telephone(), sky)
+    :visiting => (vignettes.clear_exit(), vignettes.laid_table(), sky)
+    :always => (vignettes.do_not_move(), vignettes.light_on(), dusk)
+  }
+
   [
     border(panel_width),
-    svg.text(xy(12.0, 25.0), "At all times", Font { size: 16, is_bold: true }),
-    frame(11.0, frame_width, pauses[3].sky, vignettes.do_not_move()),
-    frame(196.0, frame_width, dusk, vignettes.light_on()),
-    caption(100.0, "Leave it where it is."),
-    caption(285.0, "Leave a light on."),
+    svg.text(xy(12.0, 25.0), advice.heading, Font { size: 16, is_bold: true }),
+    frame(11.0, frame_width, sky, first),
+    frame(196.0, frame_width, second_sky, second),
+    caption(100.0, advice.first),
+    caption(285.0, advice.second),
   ]
 }
 

@@ -4,6 +4,7 @@ import ./marks { Mark, area_of, copies_of, only }
 import ./pictograms { color_of }
 import ./plan { Find }
 import ./samples { Sample }
+import ./search
 
 test "each panel says where its own thing landed, and shows it retrieved and then held" {
   set_time_limit(120s)
@@ -68,4 +69,21 @@ fn expect_tree_panel(panel: [Mark], loss: Loss, finder: Parent) {
     expect dots.any(dot => dot.area.overlaps(leaves.area)) == is_stopped
     expect dots.any(dot => dot.area.left > leaves.area.right) != is_stopped
   }
+}
+
+test "however few things there are to find, every place has a full panel, and no advice repeats" {
+  set_time_limit(120s)
+  var made = search.plan_for(7)
+  made.finds.truncate(each(1..=4))
+  drawn = draw(made, Parent(7)).map(panel => marks.read_parts([panel]))
+  expect drawn[..4].map(panel => "{panel[0].points[0]}") == ["0 0", "397 0", "0 228", "397 228"]
+
+  advice = drawn[made.finds.size..4]
+  words = advice.flat_map(words_in)
+  expect words.size == 3 * advice.size and Set.of(words).size == words.size
+
+  // The first two marks in a frame are its sky and its ground.
+  scenes = advice.flat_map(frames_in).map(frame => copy frame[2..])
+  expect Set.of(scenes.map(scene => scene.map(mark => mark.source))).size == 2 * advice.size
+  expect scenes.all(scene => area_of(scene).width() > 100.0 and area_of(scene).height() > 80.0)
 }

@@ -13,8 +13,8 @@ import ./view
 
 pub data Sample { seed: u64, made: Plan, marks: List<Mark> }
 
-pub fn Sample.new(seed: u64) -> Sample {
-  Sample { seed, made: search.plan_for(seed), marks: marks.read_svg(card.draw(seed)) }
+pub fn Sample.new(seed: u64, ours: Family? = none) -> Sample {
+  Sample { seed, made: search.plan_for(seed, ours), marks: marks.read_svg(card.draw(seed, ours)) }
 }
 
 pub const map_area = Area {

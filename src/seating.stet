@@ -20,7 +20,13 @@ pub fn draw(made: Plan) -> List<Html> {
     if not made.hollows.any(hollow => hollow.seat == seat) { parts.push(empty_seat(seat)) }
   }
 
-  first_line = 447.0 - 17.0 * F64(made.hollows.size - 1)
+  // An only child's key would look empty, so it gets a second line.
+  if made.hollows.size == 1 {
+    font = Font { size: 15, anchor: :middle }
+    parts.push(svg.text(xy(170.0, 482.0), "The other seats were for guests.", font))
+  }
+
+  first_line = 447.0 - 17.0 * F64(max(made.hollows.size, 2) - 1)
   for child, hollow in made.hollows {
     parts.push(worn_seat(hollow, color_of(child)))
     parts.push(svg.placed(xy(0.0, first_line + 34.0 * F64(child)), passenger(made, child)))

@@ -100,3 +100,11 @@ fn covered_words(drawn: [Mark]) -> List<Text> {
 
   covered
 }
+
+test "only an only child's key mentions the other seats" {
+  set_time_limit(120s)
+  var made = search.plan_for(7)
+  made.hollows.truncate(each(1, 2))
+  expect marks.read_parts(draw(made)).any(mark => mark.says("The other seats were for guests."))
+    == (made.hollows.size == 1)
+}

@@ -5,7 +5,8 @@ import ./fixtures
 import ./overlay
 import ./parent { Parent }
 import ./pictograms { color_of }
-import ./svg { Font, Pixel, flat, ink, outlined, pen, xy }
+import ./scenery { exit_green }
+import ./svg { Font, Pixel, flat, ink, outlined, pen, white, xy }
 import ./weather
 
 // The same arc runs through the tree's first two frames.
@@ -61,6 +62,60 @@ pub fn light_on() -> List<Html> {
     svg.path("M44 140V80H70V140Z", outlined("#66708c")),
     svg.path("M88 80h44v32h-44zM110 80v32", outlined(fixtures.lamplight)),
   ]
+}
+
+pub fn kettle() -> List<Html> {
+  [
+    svg.path("M36 140V112H142V140Z", outlined(white)),
+    svg.path("M58 106H120V112H58Z", flat(ink)),
+    svg.path("M50 126h8M73 126h8M97 126h8M120 126h8", pen(ink, 4.0)),
+    svg.path("M68 70C62 28 116 28 110 70", pen(ink, 5.0)),
+    svg.path("M116 96Q136 92 139 64H130Q126 78 112 78Z", outlined(fixtures.padding)),
+    svg.path("M56 106C52 50 126 50 122 106Z", outlined(fixtures.padding)),
+    svg.path("M73 68H105M86 60h6", pen(ink, 3.0)),
+    svg.path("M135 54q-6-8 0-15q6-7 0-15M147 56q-6-8 0-15q6-7 0-15", pen("#7d8892", 2.0)),
+  ]
+}
+
+pub fn telephone() -> List<Html> {
+  [
+    wooden_table(),
+    svg.path("M54 62C32 66 34 92 56 90", pen(ink, 2.0)),
+    svg.path("M56 100V88L73 56H105L122 88V100Z", outlined(fixtures.padding)),
+    svg.path("M46 62C42 30 136 30 132 62H110V52H68V62Z", outlined(fixtures.padding)),
+    svg.circle(xy(89.0, 79.0), 15.0, outlined(white)),
+  ] + svg.ring(xy(89.0, 79.0), 9.5, 9).map(hole => svg.circle(hole, 2.0, flat(ink)))
+}
+
+pub fn clear_exit() -> List<Html> {
+  pickets = [-6.0, 14.0, 34.0, 128.0, 148.0, 168.0].map(
+    x => svg.path("M{x} 140V58l8-10l8 10V140Z", outlined(fixtures.wood))
+  )
+  [
+    svg.path(
+      "M-4 74H44v8H-4ZM134 74H182v8H134ZM-4 114H44v8H-4ZM134 114H182v8H134Z",
+      outlined(fixtures.bark),
+    ),
+  ]
+    + pickets
+    + [svg.path("M79 138V94H64L89 62L114 94H99V138Z", flat(exit_green))]
+}
+
+pub fn laid_table() -> List<Html> {
+  [
+    svg.path("M66 100V40H112V100M66 54H112M66 68H112", pen(ink, 7.6)),
+    svg.path("M66 100V40H112V100M66 54H112M66 68H112", pen(fixtures.wood, 5.0)),
+    wooden_table(),
+    svg.path("M74 91C74 70 104 70 104 91Z", outlined("#e9b96e")),
+    svg.path("M64 91H114L106 100H72Z", outlined(white)),
+    svg.path("M124 78H140L138 100H126Z", outlined(fixtures.water)),
+    svg.path("M38 100V84H52V100ZM38 88c-8 0-8 8 0 8", outlined(white)),
+  ]
+}
+
+// Its top is at y = 100.
+fn wooden_table() -> Html {
+  svg.path("M38 108V140H46V108M132 108V140H140V108M26 100H152V108H26Z", outlined(fixtures.wood))
 }
 
 fn date(words: Str) -> Html {
