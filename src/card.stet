@@ -1,6 +1,7 @@
 // Lays out the whole card.
 import markup
 import ./family { Family }
+import ./lettering
 import ./overlay
 import ./panels
 import ./parent { Parent }
@@ -36,12 +37,14 @@ pub fn draw(seed: u64, ours: Family? = none) -> Text uses nothing {
 fn header(owners: Family) -> Html {
   service = "Trampoline in service {owners.first_bounce()}–{owners.last_bounce()}"
   large = Font { size: 47, color: white, is_bold: true }
+  room = 1140.0 - lettering.bold_width(title, large.size) - 20.0
+  size = lettering.size_to_fit(owners.address, room, 26)
   Html.join([
     svg.path("M1 112V29A28 28 0 0 1 29 1H1171A28 28 0 0 1 1199 29V112Z", flat(navy)),
     svg.rect(xy(1.0, 112.0), 1198.0, 8.0, flat(gold)),
     svg.text(xy(31.0, 42.0), "SAFETY INFORMATION", Font { size: 16, color: gold, is_bold: true }),
     svg.text(xy(30.0, 89.0), title, large),
-    svg.text(xy(1170.0, 62.0), owners.address, Font { ..large, size: 26, anchor: :end }),
+    svg.text(xy(1170.0, 62.0), owners.address, Font { ..large, size, anchor: :end }),
     svg.text(xy(1170.0, 89.0), service, Font { size: 16, color: white, anchor: :end }),
   ])
 }

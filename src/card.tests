@@ -154,3 +154,17 @@ test "the card asks for the four fonts that its words fit in, before any other" 
   expect svg.document(1, 1, "", [])
     .contains("font-family='Helvetica, Arial, Liberation Sans, DejaVu Sans, sans-serif'")
 }
+
+test "the longest address is whole and clear of the title, in any letter and each font" {
+  set_time_limit(120s)
+  var owners = samples.any_family(0)
+  paper_only = svg.rect(xy(0.0, 0.0), 1200.0, 1720.0, flat(paper))
+  for letter in samples.letters() {
+    owners.address = letter.repeat(30)
+    for typeface in Typeface.all {
+      drawn = read_parts([paper_only, header(owners)], typeface)
+      expect_words_fit(drawn)
+      expect only(drawn.filter(mark => mark.says(owners.address))).font_size >= 12.0
+    }
+  }
+}

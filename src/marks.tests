@@ -44,8 +44,8 @@ pub fn Area.overlaps(self, other: Area) -> Bool {
 // Helvetica. `ascent` is the height of a tall letter, and `tailed` has those that go below the
 // line.
 pub table Typeface | ascent: F64 | tailed: Str {
-  helvetica        | 0.74        | "gjpqyQ,"
-  dejavu_sans      | 0.76        | "gjpqyJQ,"
+  helvetica        | 0.74        | "gjpqyQ,;()[]\{}|_@$"
+  dejavu_sans      | 0.76        | "gjpqyJQ,;()[]\{}|_@$/\\"
 }
 
 pub type Shape = path | rect | circle | text
@@ -59,8 +59,9 @@ pub data Mark {
   fill: Text,
   stroke: Text,
   stroke_width: F64,
-  title: Text,    // of the group that it's in, if that has one
-  window: Area?,  // what it's cut off by
+  font_size: F64,  // 0 for a shape
+  title: Text,     // of the group that it's in, if that has one
+  window: Area?,   // what it's cut off by
 }
 
 pub fn Mark.center(self) -> Pixel { @area.center() }
@@ -126,7 +127,7 @@ data Tag { name: Text, attributes: Map<Text, Text> }
 const known_attributes = [
   "cx", "cy", "d", "fill", "font-family", "font-size", "font-weight", "height", "r", "rx", "stroke",
   "stroke-linecap", "stroke-linejoin", "stroke-width", "text-anchor",
-  "transform", "viewBox", "width", "x", "xmlns", "y",
+  "transform", "viewBox", "width", "x", "xml:space", "xmlns", "y",
 ]
 
 fn Tag.new(source: Str) -> Tag {
@@ -145,6 +146,17 @@ fn Tag.new(source: Str) -> Tag {
 fn Tag.text(self, key: Str) -> Text { @attributes.get(key) else "" }
 
 fn Tag.number(self, key: Str) -> F64 { @text(key).to_float() else panic("{key} isn't a number") }
+
+// Returns the words that a browser shows for what's written after the tag.
+fn Tag.shown(self, written: Str) -> Text {
+  var words = Text(written)
+  if @text("xml:space") != "preserve" { words = written.words().list().join(" ") }
+  for (entity, letter) in [("lt", "<"), ("gt", ">"), ("quot", "\""), ("#39", "'"), ("amp", "&")] {
+    words = words.replace("&{entity};", letter)
+  }
+
+  words
+}
 
 fn Tag.corners(self) -> List<Pixel> {
   box(xy(@number("x"), @number("y")), @number("width"), @number("height"))
@@ -182,8 +194,9 @@ fn Frame.inside(self, tag: Tag) -> Frame {
 pub fn read_svg(picture: Str, typeface: Typeface = :helvetica) -> List<Mark> {
   var frames: List<Frame> = [Frame { origin: xy(0.0, 0.0), window: none }], marks = List<Mark>()
   for piece in picture.split('<').list()[1..] {
-    (source, some(words)) = piece.cut('>') else panic("a tag isn't closed")
+    (source, some(written)) = piece.cut('>') else panic("a tag isn't closed")
     (tag, top) = (Tag(source), frames.size - 1)
+    words = tag.shown(written)
     match tag.name {
       "svg" | "g" => frames.push(frames[top].inside(tag))
       "/svg" | "/g" => _ = frames.pop()
@@ -221,6 +234,7 @@ fn Frame.mark(self, tag: Tag, words: Str, typeface: Typeface) -> Mark? {
     fill: tag.text("fill"),
     stroke: tag.text("stroke"),
     stroke_width: if shape is :text { 0.0 } else { tag.number("stroke-width") * @scale },
+    font_size: if shape is :text { tag.number("font-size") * @scale } else { 0.0 },
     title: @title,
     window: @window,
   }
@@ -234,10 +248,12 @@ fn text_corners(tag: Tag, words: Str, typeface: Typeface) -> List<Pixel> {
     :dejavu_sans => if is_bold { dejavu_bold_widths } else { dejavu_plain_widths }
   }
 
+  accented = if typeface is :helvetica { accented_widths } else { dejavu_accented_widths }
   width = size / 1000.0 * F64(words.char_list().sum(letter => match letter {
     ' '..='~' => widths[Int(letter) - 32]
     '’' => widths[95]
     '–' => widths[96]
+    'À'..='ſ' if is_bold => accented[Int(letter) - 0xc0]
     else => panic("the width of {letter} isn't known")
   }))
 
@@ -248,9 +264,14 @@ fn text_corners(tag: Tag, words: Str, typeface: Typeface) -> List<Pixel> {
     else => panic("a text has no anchor")
   }
 
-  tail = if words.bytes.any(byte => typeface.tailed.has(byte)) { 0.22 } else { 0.0 }
-  corner = xy(tag.number("x") - before, tag.number("y") - typeface.ascent * size)
-  box(corner, width, (typeface.ascent + tail) * size)
+  // Any accent is taken to reach as high as the ring of a Ů, and as low as the comma of a Ģ.
+  (ascent, tail) = if words.char_list().any(letter => letter is 'À'..='ſ') {
+    (0.97, 0.24)
+  } else {
+    (typeface.ascent, if words.bytes.any(byte => typeface.tailed.has(byte)) { 0.22 } else { 0.0 })
+  }
+
+  box(xy(tag.number("x") - before, tag.number("y") - ascent * size), width, (ascent + tail) * size)
 }
 
 // Helvetica's widths and then DejaVu Sans's, in thousandths of the font's size. They're for ASCII
@@ -289,6 +310,35 @@ const dejavu_bold_widths = [
   724, 725, 457, 365, 457, 838, 500, 500, 675, 716, 593, 716, 678, 435, 716, 712, 343, 343, 665,
   343, 1042, 712, 687, 716, 716, 493, 595, 478, 712, 652, 924, 645, 652, 582, 712, 365, 712, 838,
   380, 500,
+]
+
+// These are for U+00C0 to U+017F, in bold. Helvetica's are taken from Liberation Sans.
+const accented_widths = [
+  722, 722, 722, 722, 722, 722, 1000, 722, 667, 667, 667, 667, 278, 278, 278, 278, 722, 722, 778,
+  778, 778, 778, 778, 584, 778, 722, 722, 722, 722, 667, 667, 611, 556, 556, 556, 556, 556, 556,
+  889, 556, 556, 556, 556, 556, 278, 278, 278, 278, 611, 611, 611, 611, 611, 611, 611, 549, 611,
+  611, 611, 611, 611, 556, 611, 556, 722, 556, 722, 556, 722, 556, 722, 556, 722, 556, 722, 556,
+  722, 556, 722, 719, 722, 611, 667, 556, 667, 556, 667, 556, 667, 556, 667, 556, 778, 611, 778,
+  611, 778, 611, 778, 611, 722, 611, 722, 611, 278, 278, 278, 278, 278, 278, 278, 278, 278, 278,
+  785, 556, 556, 278, 722, 556, 556, 611, 278, 611, 278, 611, 385, 611, 479, 611, 278, 722, 611,
+  722, 611, 722, 611, 708, 723, 611, 778, 611, 778, 611, 778, 611, 1000, 944, 722, 389, 722, 389,
+  722, 389, 667, 556, 667, 556, 667, 556, 667, 556, 611, 333, 611, 479, 611, 333, 722, 611, 722,
+  611, 722, 611, 722, 611, 722, 611, 722, 611, 944, 778, 667, 556, 667, 611, 500, 611, 500, 611,
+  500, 278,
+]
+
+const dejavu_accented_widths = [
+  774, 774, 774, 774, 774, 774, 1085, 734, 683, 683, 683, 683, 372, 372, 372, 372, 838, 837, 850,
+  850, 850, 850, 850, 838, 850, 812, 812, 812, 812, 724, 738, 719, 675, 675, 675, 675, 675, 675,
+  1048, 593, 678, 678, 678, 678, 343, 343, 343, 343, 687, 712, 687, 687, 687, 687, 687, 838, 687,
+  712, 712, 712, 712, 652, 716, 652, 774, 675, 774, 675, 774, 675, 734, 593, 734, 593, 734, 593,
+  734, 593, 830, 716, 838, 716, 683, 678, 683, 678, 683, 678, 683, 678, 683, 678, 821, 716, 821,
+  716, 821, 716, 821, 716, 837, 712, 974, 790, 372, 343, 372, 343, 372, 343, 372, 343, 372, 343,
+  744, 686, 372, 343, 775, 665, 665, 637, 343, 637, 343, 637, 479, 637, 557, 642, 371, 837, 712,
+  837, 712, 837, 712, 983, 837, 712, 850, 687, 850, 687, 850, 687, 1167, 1094, 770, 493, 770, 493,
+  770, 493, 720, 595, 720, 595, 720, 595, 720, 595, 682, 478, 682, 478, 682, 478, 812, 712, 812,
+  712, 812, 712, 812, 712, 812, 712, 812, 712, 1103, 924, 724, 652, 724, 725, 582, 725, 582, 725,
+  582, 435,
 ]
 
 pub fn area_of(marks: [Mark]) -> Area { around(marks.flat_map(mark => mark.points)) }
@@ -356,4 +406,9 @@ test "words in DejaVu Sans are within a pixel of what Chromium measured" {
   ]
   marks = read_parts(parts, :dejavu_sans)
   expect (marks[0].area.right - 193.5).abs() < 1.0 and (marks[1].area.right - 176.5).abs() < 1.0
+}
+
+test "words are read back as they were given, even with markup or two spaces in a row" {
+  words = each("Smith & Sons <rear>", "\"D'Arcy\" &amp;", "14  Larch   Avenue")
+  expect only(read_parts([svg.text(xy(0.0, 0.0), words, svg.Font { size: 12 })])).says(words)
 }

@@ -78,3 +78,10 @@ pub fn any_family(seed: u64) -> Family {
 
   family_file.read(lines.join("\n"))
 }
+
+// Returns each character that a name or an address may hold.
+pub fn letters() -> List<Text> {
+  codes =
+    List.filled_by(0x180, code => u32(code)).filter(code => code is 0x20..=0x7e | 0xc0..=0x17f)
+  codes.filter_map(code => Char.of(code)).map(letter => Text("{letter}")) + ["’"]
+}

@@ -112,6 +112,15 @@ pub data Font { size: Int, color: Text = ink, is_bold: Bool = false, anchor: Anc
 
 pub fn text(at: Pixel, words: Str, font: Font) -> Html {
   weight = if font.is_bold { 700 } else { 400 }
+
+  // A browser would show several spaces in a row as one.
+  if words.contains("  ") {
+    return """
+      <text x='{number(at.x)}' y='{number(at.y)}' font-size='{font.size}' font-weight='{weight}'
+       fill='{font.color}' text-anchor='{font.anchor.name}' xml:space='preserve'>{words}</text>
+      """
+  }
+
   """
     <text x='{number(at.x)}' y='{number(at.y)}' font-size='{font.size}' font-weight='{weight}'
      fill='{font.color}' text-anchor='{font.anchor.name}'>{words}</text>

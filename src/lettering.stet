@@ -1,0 +1,60 @@
+// How much room words need, in whichever of the card's four fonts sets them widest. Widths are in
+// hundredths of the font's size, rounded up.
+
+// A name or an address is never set smaller than this.
+pub const smallest_size = 12
+
+pub fn plain_width(words: Str, size: Int) -> F64 {
+  require words.is_ascii()
+
+  F64(size * words.bytes.sum(byte => plain_ascii[Int(byte) - 0x20])) / 100.0
+}
+
+pub fn bold_width(words: Str, size: Int) -> F64 {
+  F64(size * words.char_list().sum(bold_letter)) / 100.0
+}
+
+fn bold_letter(letter: Char) -> Int {
+  match letter {
+    ' '..='~' => bold_ascii[Int(letter) - 0x20]
+    'À'..='ſ' => bold_accented[Int(letter) - 0xc0]
+    '’' => 45  // This includes the room that a font may add after an f.
+    else => panic("a family file with any other character is refused")
+  }
+}
+
+// Returns the largest size, up to `largest`, at which bold words fit in this much room.
+pub fn size_to_fit(words: Str, room: F64, largest: Int) -> Int {
+  claim smallest_size <= result <= largest
+
+  for size in reverse smallest_size..=largest {
+    if bold_width(words, size) <= room { return size }
+  }
+
+  panic("a family file limits the length of names and addresses, so that they fit")
+}
+
+const plain_ascii = [
+  32, 41, 46, 84, 64, 95, 78, 28, 39, 39, 50, 84, 32, 37, 32, 34, 64, 64, 64, 64, 64, 64, 64, 64,
+  64, 64, 34, 34, 84, 84, 84, 56, 102, 69, 69, 73, 77, 67, 62, 78, 76, 30, 50, 67, 56, 87, 75, 79,
+  67, 79, 73, 67, 62, 74, 69, 99, 69, 67, 69, 39, 34, 39, 84, 56, 50, 62, 64, 55, 64, 62, 36, 64,
+  64, 28, 28, 58, 28, 98, 64, 62, 64, 64, 42, 53, 40, 64, 60, 82, 60, 60, 53, 64, 34, 64, 84,
+]
+
+const bold_ascii = [
+  35, 46, 53, 84, 70, 101, 88, 31, 46, 46, 53, 84, 38, 42, 38, 37, 70, 70, 70, 70, 70, 70, 70, 70,
+  70, 70, 40, 40, 84, 84, 84, 62, 100, 78, 77, 74, 83, 69, 69, 83, 84, 38, 56, 78, 64, 100, 84, 85,
+  74, 85, 77, 72, 69, 82, 78, 111, 78, 73, 73, 46, 37, 46, 84, 56, 50, 68, 72, 60, 72, 68, 44, 72,
+  72, 35, 35, 67, 35, 105, 72, 69, 72, 72, 50, 60, 48, 72, 66, 93, 65, 66, 59, 72, 37, 72, 84,
+]
+
+const bold_accented = [
+  78, 78, 78, 78, 78, 78, 109, 74, 69, 69, 69, 69, 38, 38, 38, 38, 84, 84, 85, 85, 85, 85, 85, 84,
+  85, 82, 82, 82, 82, 73, 74, 72, 68, 68, 68, 68, 68, 68, 105, 60, 68, 68, 68, 68, 35, 35, 35, 35,
+  69, 72, 69, 69, 69, 69, 69, 84, 69, 72, 72, 72, 72, 66, 72, 66, 78, 68, 78, 68, 78, 68, 74, 60,
+  74, 60, 74, 60, 74, 60, 83, 72, 84, 72, 69, 68, 69, 68, 69, 68, 69, 68, 69, 68, 83, 72, 83, 72,
+  83, 72, 83, 72, 84, 72, 98, 79, 38, 35, 38, 35, 38, 35, 38, 35, 38, 35, 79, 69, 56, 35, 78, 67,
+  67, 64, 35, 64, 35, 64, 48, 64, 56, 65, 38, 84, 72, 84, 72, 84, 72, 99, 84, 72, 85, 69, 85, 69,
+  85, 69, 117, 110, 77, 50, 77, 50, 77, 50, 72, 60, 72, 60, 72, 60, 72, 60, 69, 48, 69, 48, 69, 48,
+  82, 72, 82, 72, 82, 72, 82, 72, 82, 72, 82, 72, 111, 93, 73, 66, 73, 73, 59, 73, 59, 73, 59, 44,
+]
