@@ -1,4 +1,5 @@
 import random
+import ./dice
 import ./garden { Kind }
 import ./marks { Mark, Typeface, only, read_parts }
 import ./pictograms
@@ -77,6 +78,7 @@ fn Mark.is_under(self, pixel: svg.Pixel) -> Bool {
 fn expect_words_fit(drawn: [Mark]) {
   for index, words in drawn {
     if words.shape is not :text { continue }
+    expect words.font_size >= 12.0
     expect not drawn[..index].any(
       other => other.shape is :text and other.area.overlaps(words.area.widened(6.0))
     )
@@ -164,7 +166,56 @@ test "the longest address is whole and clear of the title, in any letter and eac
     for typeface in Typeface.all {
       drawn = read_parts([paper_only, header(owners)], typeface)
       expect_words_fit(drawn)
-      expect only(drawn.filter(mark => mark.says(owners.address))).font_size >= 12.0
+      expect drawn.count(mark => mark.says(owners.address)) == 1
     }
+  }
+}
+
+// Expects the key and the panels to have each name whole, and to keep all of their words apart.
+fn expect_names_fit(made: plan.Plan) {
+  (key, titles) = (seating.draw(made), panels.draw(made, Parent(7)))
+  for typeface in Typeface.all {
+    (in_key, in_panels) = (read_parts(key, typeface), read_parts(titles, typeface))
+    expect_words_fit(in_key)
+    expect_words_fit(in_panels)
+    for child in 0..made.hollows.size {
+      expect in_key.any(mark => mark.says(made.family.children[child].name))
+    }
+
+    for loss in made.finds.map(find => find.loss) + [made.family.still_missing] {
+      title = "{made.family.children[loss.child].name}’s {loss.belonging.label.lower_ascii()}"
+      expect in_panels.any(mark => mark.says(title))
+    }
+  }
+}
+
+test "names of every length fit in the widest letters, with the longest things and places" {
+  set_time_limit(120s)
+  var made = search.plan_for(124)
+  expect made.hollows.size == 4
+  for index, belonging in [family.Belonging.astronaut, :radio, :astronaut, :radio] {
+    made.finds[index].loss.belonging = belonging
+    made.finds[index].place.kind = if index < 2 { :greenhouse } else { :barrel }
+  }
+
+  made.family.still_missing.belonging = :astronaut
+  for length in 1..=12 {
+    for letter in ["Œ", "W", "J", "g"] {
+      for edit child in made.family.children { child.name = letter.repeat(length) }
+      expect_names_fit(made)
+    }
+  }
+}
+
+test "any names fit, in a family of any size" (seed: u64) {
+  set_time_limit(120s)
+  var made = search.plan_for(seed, samples.any_family(seed)), rng = random.new(seed)
+  letters = samples.letters().filter(letter => letter != " ")
+  for _ in 0..8 {
+    for edit child in made.family.children {
+      child.name = List.filled_by(rng.between(1, 12), _ => dice.pick(edit rng, letters)).join("")
+    }
+
+    expect_names_fit(made)
   }
 }

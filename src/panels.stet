@@ -1,10 +1,11 @@
 // Draws the numbered panels, in an area that's 782 pixels wide and 672 high.
 import markup
 import ./family { Family, Loss }
+import ./lettering
 import ./overlay
 import ./parent { Parent }
 import ./pictograms
-import ./plan { Plan }
+import ./plan { Find, Plan }
 import ./retrieval
 import ./svg { Font, flat, ink, outlined, pen, white, xy }
 import ./vignettes
@@ -23,14 +24,23 @@ const pauses = [
   Pause { sky: "#f5cfb8", minutes: 40 },
 ]
 
+// If any title can't share its line with the place, the places all go underneath. The frames then
+// start lower, and are trimmed by this much at the top and at the bottom.
+table Layout | title_y: F64 | frame_y: F64 | trim: F64 {
+  one_line   | 25.0         | 38.0         | 0.0
+  two_lines  | 19.5         | 43.0         | 3.0
+}
+
 pub fn draw(made: Plan, finder: Parent) -> List<Html> {
+  is_roomy = made.finds.all(find => size_on_one_line(find, made.family) is not none)
+  layout: Layout = if is_roomy { :one_line } else { :two_lines }
   var parts = List<Html>()
   for index, pause in pauses {
     corner = xy(397.0 * F64(index % 2), 228.0 * F64(index / 2))
     panel = if index < made.finds.size {
-      find_panel(made, index, finder)
+      find_panel(made, index, finder, layout)
     } else {
-      advice_panel(Advice.all[index - 1], pause.sky)
+      advice_panel(Advice.all[index - 1], pause.sky, layout)
     }
 
     parts.push(svg.placed(corner, panel))
@@ -46,7 +56,7 @@ table Advice | heading: Str     | first: Str              | second: Str {
   always     | "At all times"   | "Leave it where it is." | "Leave a light on."
 }
 
-fn advice_panel(advice: Advice, sky: Str) -> List<Html> {
+fn advice_panel(advice: Advice, sky: Str, layout: Layout) -> List<Html> {
   (first, second, second_sky) = match advice {
     :waiting => (vignettes.kettle(), vignettes.telephone(), sky)
     :visiting => (vignettes.clear_exit(), vignettes.laid_table(), sky)
@@ -56,8 +66,8 @@ fn advice_panel(advice: Advice, sky: Str) -> List<Html> {
   [
     border(panel_width),
     svg.text(xy(12.0, 25.0), advice.heading, Font { size: 16, is_bold: true }),
-    frame(11.0, frame_width, sky, first),
-    frame(196.0, frame_width, second_sky, second),
+    frame(11.0, frame_width, sky, first, layout),
+    frame(196.0, frame_width, second_sky, second, layout),
     caption(100.0, advice.first),
     caption(285.0, advice.second),
   ]
@@ -77,19 +87,15 @@ fn tree_panel(made: Plan, finder: Parent) -> List<Html> {
   ]
 }
 
-fn find_panel(made: Plan, index: Int, finder: Parent) -> List<Html> {
+fn find_panel(made: Plan, index: Int, finder: Parent, layout: Layout) -> List<Html> {
   (find, pause) = (made.finds[index], pauses[index])
   Loss { belonging, year, .. } = find.loss
-  place = find.place.kind.place else panic("nothing lands on a kind that has no place")
-  (name, landing) = (name_of(find.loss, made.family), "{place}, {year}")
-  size = title_size(name.char_count() + landing.char_count())
   standing = svg.placed(xy(82.0, 210.0), finder.holding([pictograms.draw(find.loss)]))
   [
     border(panel_width),
-    title(index + 1, name, size),
-    svg.text(xy(panel_width - 12.0, 25.0), landing, Font { size: size - 2, anchor: :end }),
-    frame(11.0, frame_width, pause.sky, retrieval.draw(find, finder)),
-    frame(196.0, frame_width, pause.sky, [standing, timer(pause.minutes)]),
+    find_title(index + 1, find, made.family, layout),
+    frame(11.0, frame_width, pause.sky, retrieval.draw(find, finder), layout),
+    frame(196.0, frame_width, pause.sky, [standing, timer(pause.minutes)], layout),
     caption(
       panel_width / 2.0,
       if year % 2 == 0 { belonging.remark } else { belonging.other_remark },
@@ -105,30 +111,66 @@ fn name_of(loss: Loss, owners: Family) -> Text {
   "{owners.children[loss.child].name}’s {loss.belonging.label.lower_ascii()}"
 }
 
-// A title shares its line with the place, so a long pair is set smaller. These sizes keep the two
-// apart in DejaVu Sans, which is the widest of the card's fonts.
+fn landing_of(find: Find) -> Text {
+  place = find.place.kind.place else panic("nothing lands on a kind that has no place")
+  "{place}, {find.loss.year}"
+}
+
+// A title shares its line with the place, so a long pair is set smaller. Wide letters may need
+// smaller sizes than these.
 table title_size(letters: Int) -> Int {
   0..=36  => 16
   37..=39 => 15
   else    => 14
 }
 
-fn title(number: Int, words: Str, size: Int) -> Html {
+// From the badge to the margin.
+const title_room = panel_width - 54.0
+
+// The place is two sizes smaller than the title. Returns none if they'd both be too small.
+fn size_on_one_line(find: Find, owners: Family) -> Int? {
+  (name, landing) = (name_of(find.loss, owners), landing_of(find))
+  largest = title_size(name.char_count() + landing.char_count())
+  for size in reverse lettering.smallest_size + 2..=largest {
+    width = lettering.bold_width(name, size) + 6.0 + lettering.plain_width(landing, size - 2)
+    if width <= title_room { return size }
+  }
+
+  none
+}
+
+fn find_title(number: Int, find: Find, owners: Family, layout: Layout) -> Html {
+  (name, landing) = (name_of(find.loss, owners), landing_of(find))
+  if layout is :one_line and size_on_one_line(find, owners) is some(size) {
+    return Html.join([
+      title(number, name, size),
+      svg.text(xy(panel_width - 12.0, 25.0), landing, Font { size: size - 2, anchor: :end }),
+    ])
+  }
+
   Html.join([
-    overlay.badge(xy(23.0, 19.5), number),
-    svg.text(xy(42.0, 25.0), words, Font { size, is_bold: true }),
+    title(number, name, lettering.size_to_fit(name, title_room, 16), layout),
+    svg.text(xy(42.0, 39.5), landing, Font { size: 13 }),
   ])
 }
 
-fn frame(x: F64, width: F64, sky: Str, scene: [Html]) -> Html {
+fn title(number: Int, words: Str, size: Int, layout: Layout = :one_line) -> Html {
+  Html.join([
+    overlay.badge(xy(23.0, 19.5), number),
+    svg.text(xy(42.0, layout.title_y), words, Font { size, is_bold: true }),
+  ])
+}
+
+fn frame(x: F64, width: F64, sky: Str, scene: [Html], layout: Layout = :one_line) -> Html {
   origin = xy(0.0, 0.0)
   backdrop: List<Html> = [
     svg.rect(origin, width, 150.0, flat(sky)),
     svg.rect(xy(0.0, 128.0), width, 22.0, flat("#c8e0a8")),
   ]
-  svg.placed(xy(x, 38.0), [
-    svg.window(origin, width, 150.0, backdrop + scene),
-    svg.rect(origin, width, 150.0, pen(ink, 1.0)),
+  (corner, height) = (xy(0.0, layout.trim), 150.0 - 2.0 * layout.trim)
+  svg.placed(xy(x, layout.frame_y), [
+    svg.window(corner, width, height, backdrop + scene),
+    svg.rect(corner, width, height, pen(ink, 1.0)),
   ])
 }
 

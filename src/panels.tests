@@ -1,5 +1,8 @@
 // These tests read the panels on the finished card, and hold them to the plan.
+import random
+import ./family
 import ./fixtures
+import ./garden
 import ./marks { Mark, area_of, copies_of, only }
 import ./pictograms { color_of }
 import ./plan { Find }
@@ -86,4 +89,24 @@ test "however few things there are to find, every place has a full panel, and no
   scenes = advice.flat_map(frames_in).map(frame => copy frame[2..])
   expect Set.of(scenes.map(scene => scene.map(mark => mark.source))).size == 2 * advice.size
   expect scenes.all(scene => area_of(scene).width() > 100.0 and area_of(scene).height() > 80.0)
+}
+
+test "no imagined name is wide enough to change the size of a title, or to need two lines" {
+  set_time_limit(120s)
+  var made = search.plan_for(7), rng = random.new(0), names = Set<Text>()
+  for _ in 0..500 {
+    names.extend(family.imagine(edit rng).children.map(child => child.name))
+  }
+
+  var find = copy made.finds[0]
+  for name in names {
+    made.family.children[find.loss.child].name = name
+    for belonging in family.Belonging.all {
+      for kind in garden.Kind.all.filter(kind => kind.place is not none) {
+        (find.loss.belonging, find.place.kind) = (belonging, kind)
+        letters = name_of(find.loss, made.family).char_count() + landing_of(find).char_count()
+        expect size_on_one_line(find, made.family) == title_size(letters)
+      }
+    }
+  }
 }

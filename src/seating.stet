@@ -1,6 +1,8 @@
 // Draws the mat as a seating plan, in a column that's 340 pixels wide and 672 high.
 import markup
+import ./family { Child }
 import ./fixtures
+import ./lettering
 import ./overlay
 import ./pictograms { color_of }
 import ./plan { Hollow, Plan, Seat }
@@ -26,10 +28,12 @@ pub fn draw(made: Plan) -> List<Html> {
     parts.push(svg.text(xy(170.0, 482.0), "The other seats were for guests.", font))
   }
 
-  first_line = 447.0 - 17.0 * F64(max(made.hollows.size, 2) - 1)
+  size = size_on_one_line(made.family.children)
+  (key_middle, spacing) = if size is none { (441.0, 41.0) } else { (447.0, 34.0) }
+  first_line = key_middle - spacing / 2.0 * F64(max(made.hollows.size, 2) - 1)
   for child, hollow in made.hollows {
     parts.push(worn_seat(hollow, color_of(child)))
-    parts.push(svg.placed(xy(0.0, first_line + 34.0 * F64(child)), passenger(made, child)))
+    parts.push(svg.placed(xy(0.0, first_line + spacing * F64(child)), passenger(made, child, size)))
   }
 
   parts + [svg.placed(xy(0.0, 526.0), how_it_works(made))]
@@ -91,14 +95,43 @@ fn seat_number(center: Pixel, seat: Seat) -> Html {
   svg.text(center.plus(0.0, 5.4), seat.label(), font)
 }
 
-fn passenger(made: Plan, child: Size) -> List<Html> {
+fn farewell(person: Child) -> Text { "Moved away {person.moved_out}" }
+
+fn farewell_size(name_size: Int) -> Int { min(15, name_size - 2) }
+
+// Returns the largest size for the names at which each shares a line with its year, if there is
+// one.
+fn size_on_one_line(children: [Child]) -> Int? {
+  for size in reverse lettering.smallest_size + 2..=18 {
+    fits = children.all(person => {
+      year_width = lettering.plain_width(farewell(person), farewell_size(size))
+      74.0 + lettering.bold_width(person.name, size) + 8.0 + year_width <= 318.0
+    })
+
+    if fits { return size }
+  }
+
+  none
+}
+
+// With no size for one line, the year goes under the name.
+fn passenger(made: Plan, child: Size, one_line: Int?) -> List<Html> {
   person = made.family.children[child]
+  words: List<Html> = match one_line {
+    some(size) => [
+      svg.text(xy(74.0, 6.0), person.name, Font { size, is_bold: true }),
+      svg.text(xy(318.0, 6.0), farewell(person), Font { size: farewell_size(size), anchor: :end }),
+    ]
+    none => [
+      svg.text(xy(74.0, -3.0), person.name, Font { size: 14, is_bold: true }),
+      svg.text(xy(74.0, 15.6), farewell(person), Font { size: 12 }),
+    ]
+  }
+
   [
     svg.rect(xy(22.0, -13.0), 40.0, 26.0, flat(color_of(child)), radius: 13.0),
     seat_number(xy(42.0, 0.0), made.hollows[child].seat),
-    svg.text(xy(74.0, 6.0), person.name, Font { size: 18, is_bold: true }),
-    svg.text(xy(318.0, 6.0), "Moved away {person.moved_out}", Font { size: 15, anchor: :end }),
-  ]
+  ] + words
 }
 
 // One hollow from the side, with a stone coming in and going out.
