@@ -1,5 +1,6 @@
 // These tests run the real main on a simulated machine.
-import server/scenarios { CommandResult, read_file, run_command }
+import server/scenarios { CommandResult, read_file, run_command, write_file }
+import ./marks
 
 fn with_tool(scene: fn()) { scenarios.run(main, autostart: false, scene) }
 
@@ -48,5 +49,146 @@ test "a card that can't be saved is reported" with scenarios {
       exit_code: 1,
       stderr: "landed: \"attic/card.svg\": no such file or folder\n",
     }
+  })
+}
+
+// Saves this family's card, expects it to have each of these sets of words, and returns all of its
+// words in order.
+fn expect_card_says(seed: u64, file: Str, wanted: [Str]) -> List<Text> {
+  var words = List<Text>()
+  with_tool(() => {
+    write_file("family.txt", file)
+    expect run_command("{seed} --family family.txt -o ours.svg") == CommandResult {}
+    picture = read_file("ours.svg") else panic("the card wasn't saved")
+    expect run_command("{seed} --family family.txt") == CommandResult { stdout: picture }
+    words = marks.read_svg(picture).filter(mark => mark.shape is :text).map(mark => mark.source)
+  })
+
+  // Each set has to come together, and in this order.
+  all = "|{words.join("|")}|"
+  for set in wanted { expect all.contains("|{set}|") }
+  words
+}
+
+test "Ada and José's card says what their file says" with scenarios {
+  set_time_limit(120s)
+  file = """
+    address: 14 Larch Avenue
+    child: Ada, 1988, 2007
+    child: José, 1991, 2009
+    lost: Ada, sandal, 1995, pond
+    lost: José, retainer, 2003
+    lost: José, toy car, 1998, tree
+    """
+  words = expect_card_says(7, file, [
+    "14 Larch Avenue|Trampoline in service 1994–2006",
+    "Ada|Moved away 2007",
+    "José|Moved away 2009",
+    "Ada’s sandal|in the pond, 1995",
+    "José’s toy car|whereabouts unknown|1998",
+    "Tree in 1998",
+  ])
+  landing = words[(words.find("José’s retainer") else panic("it has no panel")) + 1]
+  expect landing.ends_with(", 2003") and not landing.contains("pond")
+}
+
+test "so does an only child's, from an untidy file" with scenarios {
+  set_time_limit(120s)
+  file = "lost:  Zoë , Toy Rabbit , 2008 , TULIPS\r\n\r\nlost: Zoë, house key, 2026, tree\r\n"
+    + "child: Zoë, 2005, 2026\r\naddress: Flat 2, Smith & Sons <rear>"
+  _ = expect_card_says(42, file, [
+    "Flat 2, Smith & Sons <rear>|Trampoline in service 2008–2026",
+    "Zoë|Moved away 2026",
+    "1|Zoë’s toy rabbit|in the tulips, 2008",
+    "2|Zoë’s house key|whereabouts unknown|2026",
+    "Tree in 2026",
+  ])
+}
+
+test "four children are listed eldest first, with their things in the places given" with scenarios {
+  set_time_limit(120s)
+  file = """
+    address: 1140 North Meadowbrook Parkway
+    child: D’Arcy, 1990, 2006
+    child: Mary-Frances, 1979, 1997
+    child: Łucja, 1979, 2003
+    child: Christopher, 1974, 1992
+    lost: Christopher, toy astronaut, 1981, greenhouse
+    lost: Mary-Frances, walkie-talkie, 1989, rain barrel
+    lost: Mary-Frances, recorder, 1987, tree
+    lost: Łucja, glasses, 1991, cabbages
+    lost: D’Arcy, dinosaur, 1996, shed
+    """
+  words = expect_card_says(1, file, [
+    "1140 North Meadowbrook Parkway|Trampoline in service 1980–2005",
+    "Christopher’s toy astronaut|on the greenhouse, 1981",
+    "Mary-Frances’s walkie-talkie|in the rain barrel, 1989",
+    "Łucja’s glasses|in the cabbages, 1991",
+    "D’Arcy’s dinosaur|on the shed, 1996",
+    "Mary-Frances’s recorder|whereabouts unknown|1987",
+  ])
+  names: List<Text> = ["Christopher", "Mary-Frances", "Łucja", "D’Arcy"]
+  expect words.filter(word => names.has(word)) == names
+}
+
+test "the widest words are whole, on the largest seed" with scenarios {
+  set_time_limit(120s)
+  file = """
+    address: WWWWWWWWWWWWWWWWWWWWWWWWWWWWWW
+    child: WWWWWWWWWWWW, 1900, 1916
+    child: ŒŒŒŒŒŒŒŒŒŒŒŒ, 2083, 2099
+    lost: WWWWWWWWWWWW, toy astronaut, 1908, greenhouse
+    lost: WWWWWWWWWWWW, retainer, 1913, doghouse
+    lost: ŒŒŒŒŒŒŒŒŒŒŒŒ, walkie-talkie, 2092, rain barrel
+    lost: ŒŒŒŒŒŒŒŒŒŒŒŒ, rain boot, 2090, tree
+    """
+  _ = expect_card_says(18446744073709551615, file, [
+    "WWWWWWWWWWWWWWWWWWWWWWWWWWWWWW|Trampoline in service 1906–2098",
+    "WWWWWWWWWWWW|Moved away 1916",
+    "ŒŒŒŒŒŒŒŒŒŒŒŒ|Moved away 2099",
+    "WWWWWWWWWWWW’s toy astronaut|on the greenhouse, 1908",
+    "WWWWWWWWWWWW’s retainer|on the doghouse, 1913",
+    "ŒŒŒŒŒŒŒŒŒŒŒŒ’s walkie-talkie|in the rain barrel, 2092",
+    "ŒŒŒŒŒŒŒŒŒŒŒŒ’s rain boot|whereabouts unknown|2090",
+  ])
+}
+
+test "a file with a fault is refused, and nothing is printed or saved" with scenarios {
+  (lost, fault) = each(
+    (
+      "\nlost: Ada, sandal, 1995\nlost: Ben, mitten, 1993, hedge\nlost: Ben, toy car, 1998, tree\n",
+      "line 6: Ben can only have lost it from 1994 to 2009",
+    ),
+    (
+      "lost: Ada, sandal, 1995, gutter\nlost: Ada, watch, 2000\nlost: Ben, toy car, 1998, tree\n",
+      "Ben needs a lost thing to find",
+    ),
+    (
+      "lost: Ada, frisbee, 1995, gutter\nlost: Ben, mitten, 1997\nlost: Ben, toy car, 1998, tree\n",
+      "walkie-talkie",
+    ),
+    (
+      "lost: Ada, sandal, 1995, gutter\nlost: Ben, toy car, 1998, tree\nlost: Ben, mitten, 1997, Gutter\n",
+      "line 6: something else already has the place",
+    ),
+  )
+  with_tool(() => {
+    write_file(
+      "family.txt",
+      "address: 14 Larch Avenue\nchild: Ada, 1988, 2007\nchild: Ben, 1991, 2009\n{lost}",
+    )
+    for options in ["", " -o ours.svg"] {
+      refusal = run_command("7 --family family.txt{options}")
+      expect refusal.exit_code == 1 and refusal.stdout == "" and read_file("ours.svg") is none
+      expect refusal.stderr.contains(fault) and refusal.stderr.count("\n") == 1
+    }
+  })
+}
+
+test "a file that can't be read is reported" with scenarios {
+  with_tool(() => {
+    expect run_command("7 --family family.txt -o ours.svg")
+      == CommandResult { exit_code: 1, stderr: "landed: \"family.txt\": no such file or folder\n" }
+    expect read_file("ours.svg") is none
   })
 }
