@@ -219,3 +219,17 @@ test "any names fit, in a family of any size" (seed: u64) {
     expect_names_fit(made)
   }
 }
+
+test "respelling the names and the address moves nothing on the map" (seed: u64) {
+  set_time_limit(120s)
+  var owners = samples.any_family(seed)
+  before = draw(seed, owners)
+  owners.address = "Œ".repeat(30)
+  for index, edit child in owners.children { child.name = "{9 - index}WWWWWWWWWWW" }
+  expect map_in(draw(seed, owners)) == map_in(before)
+}
+
+fn map_in(picture: Str) -> Text {
+  below_header = picture.cut_text("Trampoline in service").1 else panic("it has a header")
+  below_header.cut_text("SEATING PLAN").0
+}

@@ -378,3 +378,10 @@ fn what_covers_exits(made: Plan, drawn: [Mark]) -> List<Text> {
 
   colors
 }
+
+test "the map is as true for a family from a file, and its exits show" (seed: u64) {
+  set_time_limit(120s)
+  sample = Sample(seed, samples.any_family(seed))
+  expect_true_map(sample)
+  expect what_covers_exits(sample.made, sample.marks) == []
+}

@@ -110,3 +110,13 @@ test "no imagined name is wide enough to change the size of a title, or to need 
     }
   }
 }
+
+test "the panels are true for a family from a file, even with titles on two lines" (seed: u64) {
+  set_time_limit(120s)
+  var owners = samples.any_family(seed)
+  if seed % 2 == 0 {
+    for edit child in owners.children { child.name += "ŒŒŒŒŒŒŒŒ" }
+  }
+
+  expect_true_panels(Sample(seed, owners))
+}

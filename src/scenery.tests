@@ -134,3 +134,8 @@ fn share_showing(drawing: [Mark], in_front: [Mark]) -> F64 {
   showing = pixels.count(pixel => map_area.distance(pixel) == 0.0 and not is_painted(pixel, covers))
   F64(showing) / F64(pixels.size)
 }
+
+test "the gardens are drawn as planned for a family from a file" (seed: u64) {
+  set_time_limit(120s)
+  expect_true_gardens(Sample(seed, samples.any_family(seed)))
+}

@@ -60,7 +60,7 @@ fn expect_in_key(made: Plan, child: Size, key: [Mark]) {
   height = only(key.filter(mark => mark.says(person.name))).center().y
   line = key.filter(mark => mark.area.top < height < mark.area.bottom)
   expect line.filter(mark => mark.shape is :text).map(mark => mark.source)
-    == [seat.label(), person.name, "Moved away {person.born + 18}"]
+    == [seat.label(), person.name, "Moved away {person.moved_out}"]
   expect only(line.filter(mark => mark.shape is :rect)).fill == color_of(child)
 }
 
@@ -107,4 +107,9 @@ test "only an only child's key mentions the other seats" {
   made.hollows.truncate(each(1, 2))
   expect marks.read_parts(draw(made)).any(mark => mark.says("The other seats were for guests."))
     == (made.hollows.size == 1)
+}
+
+test "the seating plan is true for a family from a file" (seed: u64) {
+  set_time_limit(120s)
+  expect_true_seating(Sample(seed, samples.any_family(seed)))
 }

@@ -1,5 +1,7 @@
 import random
+import ./family { Family }
 import ./marks
+import ./samples
 import ./search
 
 fn side_of(from: Pixel, to: Pixel, point: Pixel) -> F64 {
@@ -85,8 +87,13 @@ test "nor do Cleo's, which once parted by 11 pixels and crossed near their tops"
   expect_untangled(6803)
 }
 
-fn expect_untangled(seed: u64) {
-  made = search.plan_for(seed)
+test "nor do those of a family from a file" (seed: u64) {
+  set_time_limit(120s)
+  expect_untangled(seed, samples.any_family(seed))
+}
+
+fn expect_untangled(seed: u64, ours: Family? = none) {
+  made = search.plan_for(seed, ours)
   drawn = tracks(made)
   expect drawn.count(track => track.is_stopped) == 1
   for index, find in made.finds { expect drawn[index].end == project(find.arc.to) }

@@ -91,3 +91,8 @@ fn expect_nothing_under_hail(drawn: [Mark]) {
     expect precious.filter(other => touches(mark, other)).map(other => other.fill) == []
   }
 }
+
+test "hail does all of that for a family from a file" (seed: u64) {
+  set_time_limit(120s)
+  expect_true_hail(Sample(seed, samples.any_family(seed)))
+}
