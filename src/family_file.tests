@@ -1,5 +1,6 @@
 import random
 import ./dice
+import ./samples
 
 const larch_avenue: List<Text> = [
   "address: 14 Larch Avenue",
@@ -37,6 +38,24 @@ test "a file gives just the family that it describes, whatever the order of its 
     ],
     still_missing: Loss { child: 1, belonging: :car, year: 1998 },
   }
+}
+
+test "any family that's written down is read back with nothing dropped or changed" (seed: u64) {
+  owners = samples.any_family(seed)
+  var lines: List<Text> = ["address: {owners.address}"], rng = random.new(seed)
+  for loss in owners.losses + [owners.still_missing] {
+    var line = "lost: {owners.children[loss.child].name}, {loss.belonging.label}, {loss.year}"
+    if loss.place?.place is some(place) { line += ", {place[7..]}" }
+    if loss == owners.still_missing { line += ", tree" }
+    lines.push(line)
+  }
+
+  lines = dice.shuffled(edit rng, lines)
+  for child in owners.children {
+    lines.push("child: {child.name}, {child.born}, {child.moved_out}")
+  }
+
+  expect read(lines.join("\n")) == owners
 }
 
 test "blank lines, carriage returns, spaces around a field and a byte-order mark are ignored" {

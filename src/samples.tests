@@ -2,8 +2,7 @@
 import random
 import ./card
 import ./dice
-import ./family { Belonging, Family, Loss }
-import ./family_file
+import ./family { Belonging, Child, Family, Loss }
 import ./garden { Kind }
 import ./marks { Area, Mark, only }
 import ./plan { Plan }
@@ -58,25 +57,30 @@ pub fn numbers_in(marks: [Mark]) -> List<Mark> {
 // Returns a family that a file could describe: of any size, with any years, and with most of its
 // places remembered.
 pub fn any_family(seed: u64) -> Family {
-  var rng = random.stream(seed, 9), lines: List<Text> = ["address: 14 Larch Avenue"], lost = 0
+  var rng = random.stream(seed, 9), children = List<Child>(), losses = List<Loss>()
   belongings = dice.shuffled(edit rng, Belonging.all)
-  places =
-    dice.shuffled(edit rng, Kind.all.filter_map(kind => kind.place.map(words => Text(words[7..]))))
+  places = dice.shuffled(edit rng, Kind.all.filter(kind => kind.place is not none))
   names = dice.shuffled(edit rng, ["Ada", "Ben", "Cleo", "Dev"])
-  counts = dice.pick(edit rng, ["2", "21", "22", "211", "221", "2111"])
-  for child, count in counts.bytes {
-    born = rng.between(1900, 2070)
+
+  // Each digit is how many things a child lost, and the child with a T also lost one over the tree.
+  shape = dice.pick(edit rng, ["T", "T1", "T2", "T11", "T12", "T111"])
+  var born = rng.between(1900, 2010), over_tree = 0
+  for child, count in dice.shuffled(edit rng, shape.bytes) {
     moved_out = born + rng.between(16, 29)
-    lines.push("child: {names[child]}, {born}, {moved_out}")
-    for _ in '0'..count {
-      place = if lost == 0 { ", tree" } else if rng.chance(0.75) { ", {places[lost]}" } else { "" }
-      year = rng.between(born + 3, moved_out)
-      lines.push("lost: {names[child]}, {belongings[lost].label}, {year}{place}")
-      lost += 1
+    children.push(Child { name: names[child], born, moved_out })
+    if count == 'T' { over_tree = losses.size }
+    for _ in 0..(if count == '1' { 1 } else { 2 }) {
+      (belonging, year) = (belongings[losses.size], rng.between(born + 3, moved_out))
+      place: Kind? = if rng.chance(0.75) { places[losses.size] } else { none }
+      losses.push(Loss { child, belonging, year, place })
     }
+
+    born += rng.between(0, 20)
   }
 
-  family_file.read(lines.join("\n"))
+  still_missing = Loss { ..losses.remove(over_tree), place: none }
+  losses.sort_by(loss => Int(loss.belonging))
+  Family { address: "14 Larch Avenue", children, losses, still_missing }
 }
 
 // Returns each character that a name or an address may hold.
