@@ -43,7 +43,8 @@ None.
 - A shed, greenhouse or ornament that holds no lost thing shows about half of itself or more, or is
   left out.
 - Words are text, which can be searched and copied.
-- Lost things are numbered from left to right, and the tree comes last. They're drawn larger than life.
+- Lost things are numbered from left to right, and the tree comes last. They're drawn larger than
+  life.
 - What went over the tree is named in the last panel, but the card never shows where it landed.
 - A yard has two or three exits, each last used in a different year.
 - From the gap to its tip, an exit's arrow may pass behind the fence or the hedge, and under dots,
@@ -56,7 +57,9 @@ None.
   15, stretched to take in every loss. Each exit was last used when the youngest was 9 to 15.
 - A thing with a place in the file is there, in this yard or next door, and the seed places the
   others. Every mix of places gets a card on every seed, in ten seconds at most.
-- With fewer than four things to find, the spare room holds advice, none of it twice.
+- The more furniture a file names as places, the less other furniture its garden has.
+- With fewer than four things to find, the spare room holds advice, none of it twice. An only
+  child's seating plan says that the other seats were for guests.
 - Long names and addresses are set smaller or on two lines, but never cut short or under 12 pixels.
 - Respelling a name or the address moves nothing on the map.
 - In a family file, `address`, `child` and `lost` are in lower case, a year is four digits, and a

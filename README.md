@@ -9,18 +9,56 @@ retrieves each thing and stands there holding it. One arc stops at a tree that w
     tmp/main 7 -o card.svg    # saves card 7, for a browser to open
     tmp/main 7 > card.svg     # prints the same card
     tmp/main -o card.svg      # picks a seed, which is printed at the foot of the card
+    tmp/main 7 --family family.txt -o card.svg    # draws your own family
 
 A seed is a whole number from 0 to 2^64 - 1. A card typically takes a tenth of a second. The exit
-code is 2 for a wrong command line, and 1 if the card couldn't be made or saved.
+code is 2 for a wrong command line, and 1 if a family file is refused, or the card couldn't be made
+or saved.
 
 The words are text, which you can search and copy. They fit in Helvetica, Arial, Liberation Sans and
 DejaVu Sans. Those four are the limit: on a machine with none of them, words may overlap.
 
+## Your own family
+With `--family FILE`, the names, years and belongings are yours. The seed still picks the garden,
+the seats and the parent.
+
+    address: 14 Larch Avenue
+    child: Ada, 1988, 2007
+    child: José, 1991, 2009
+    lost: Ada, sandal, 1995, pond
+    lost: José, retainer, 2003
+    lost: José, toy car, 1998, tree
+
+The file is UTF-8, with its lines in any order. Blank lines, carriage returns and spaces around a
+field are ignored.
+
+- **`address:`** There's one, of 1 to 30 characters. It may hold commas.
+- **`child:`** There are one to four. Each has a different name of 1 to 12 characters, a year of
+  birth, and a year of moving away, at least 16 years later. Years run from 1900 to 2099.
+- **`lost:`** There are five at most, and two at most for a child. Each has its owner's exact name,
+  a belonging, a year, and a place if you remember it. The year is from three years after the
+  owner's birth to the year of moving away. The seed places a thing that has no place.
+- Exactly one thing has the place `tree`: it went over the tree. Every child has something else to
+  find.
+- Names and the address may hold printable ASCII, ’ and U+00C0 to U+017F, and are printed as typed.
+
+Capitals don't matter in a belonging or a place, and none may appear twice.
+
+- **Belongings:** sandal, retainer, toy astronaut, glasses, recorder, toy rabbit, house key, mitten,
+  dinosaur, watch, walkie-talkie, rain boot, cap, toy car, medal, sock.
+- **Places:** gutter, hedge, shed, greenhouse, pond, cabbages, tulips, birdbath, rain barrel,
+  doghouse, and tree.
+
+Any other file is refused with one fault, such as `line 6: Ben can only have lost it from 1994 to
+2009`, and nothing is printed or saved. The hardest mixes of places typically take half a second.
+
 ## How it works
-A seed imagines a family (`family`). `search` then tries gardens (`garden`) until it has one where
-the bounces work (`flight`, `plan`), can be told apart (`sight`) and leave room for `labels`. `card`
-lays out the result, and the other modules in src/ draw its parts. The hail (`weather`) fits in
-around the arcs, and furniture that would barely show is left out of the picture (`scraps`).
+A seed imagines a family (`family`), or `family_file` reads one. `search` then tries gardens
+(`garden`) until it has one where the bounces work (`flight`, `plan`), can be told apart (`sight`)
+and leave room for `labels`. If a family remembers where things are, `fitting` puts that furniture
+where a bounce can reach it. `card` lays out the result, with names sized by `lettering`, and the
+other modules in src/ draw its parts. The hail (`weather`) fits in around the arcs, and furniture
+that would barely show is left out of the picture (`scraps`).
 
 ## What you can rely on
 The proofs are about a card's plan, and end where drawing begins. They cover runs that don't panic.
@@ -29,9 +67,13 @@ The proofs are about a card's plan, and end where drawing begins. They cover run
 - A stone's path is a parabola between its two ends, under steady gravity, with no drag. Each dot of
   an arc is the place on paper of a point on that path, to within a centimeter along each axis.
 - If the test of clearance passes an arc, the stone is outside the obstacle at each of the flight's
-  6,400 steps, which are a few millimeters apart. Here a stone is a point, and an obstacle is the box
-  around it.
-- Everything was lost while its owner was 6 to 15, and every child had turned 18 by 2021.
+  6,400 steps, which are a few millimeters apart. Here a stone is a point, and an obstacle is the
+  box around it.
+- In an imagined family, everything was lost while its owner was 6 to 15, and every child moved away
+  at 18, by 2021.
+- In a family from a file, everything was lost by one of its children, between turning 3 and moving
+  away. The plan has just the family that was read. That this is what the file says is only tested.
+- The trampoline's years of service take in every loss.
 - Every seat is on the mat, and more than a hollow's width from any other.
 
 **Checked for every card,** with a proof that the check is right and that the search can't skip it:
@@ -44,7 +86,8 @@ The proofs are about a card's plan, and end where drawing begins. They cover run
   crown before it lands, and stops there, and no other arc is stopped. The crown is a ball, which is
   looked for at every 16th step, to within a centimeter or two.
 - Every child has something to find, and no two share a hollow. The arcs lead to just the things
-  that the family lost, with the same owners and years.
+  that the family lost, with the same owners and years. A thing whose place is remembered ends on
+  that kind of place.
 - The place that's kept for a label overlaps no other label's, and no dot of an arc.
 
 **Checked for every card,** by checks that are only tested:
@@ -55,10 +98,11 @@ The proofs are about a card's plan, and end where drawing begins. They cover run
 
 The tests also fly each stone again by Newton's laws.
 
-**Only tested:** that the search finds a garden for a seed (if it didn't, it would say so), that
-exits are real gaps with years that fit the children's ages, that the tree was at most half as tall
-back then, that a seed repeats and keeps its arcs between versions, and the picture. For that, the
-tests read the finished SVG back (src/marks.tests), and expect that:
+**Only tested:** that a file is accepted or refused as described above, that the search finds a
+garden for a seed (if it didn't, it would say so), that exits are real gaps with years that fit the
+children's ages, that the tree was at most half as tall back then, that a seed repeats and keeps its
+arcs between versions, and the picture. For that, the tests read the finished SVG back
+(src/marks.tests), and expect that:
 - On the map, the dots follow each flight from its hollow to its lost thing. The numbers match the
   panels, the exits and the young tree have the right years, and no label or lost thing covers
   another, or an arc that leads elsewhere. This is tried on generated seeds.
@@ -74,7 +118,14 @@ tests read the finished SVG back (src/marks.tests), and expect that:
 - No hollow or arrow covers a word on the seating plan, in any seat and at any lean.
 - Each thing in a garden is drawn within its box. Each belonging on the map is within the square
   that labels keep off, apart from its outline and white edge.
-- No word runs into another, or off its sign or panel, even with the widest name and any belonging in
-  any place. That goes by the widths of the four fonts named above.
+- No word runs into another, or off its sign or panel, even with the widest name and any belonging
+  in any place. That goes by the widths of the four fonts named above. Names and addresses from a
+  file are whole, and 12 pixels or larger.
+- The map, the hail, the gardens, the seating plan and the panels are as true for generated families
+  of every size. Respelling their names or address moves nothing on the map.
+
+test/places.sh gives the slowest mixes of places ten seconds each. slow/mixes.py does that for all
+6,936 mixes, on one seed each, and isn't part of the gate. test/imagined.sh holds 40 imagined cards
+to their exact bytes.
 
 Whether a sandal looks like a sandal, or hail like hail, was only checked by eye.

@@ -3,7 +3,7 @@
 
     slow/mixes.py tmp/main [FIRST_SEED]
 
-This takes about five minutes on four cores.
+This takes about two minutes on four cores.
 """
 import itertools
 import os
