@@ -20,6 +20,8 @@ None.
 10. Every hollow is being struck by hail, and no stone covers an arc, a lost thing or a label.
 11. My own family's card says exactly what my file says: every name, year, belonging and place, with
     nothing dropped or changed. It keeps all of the rules above.
+12. The card has my whole dedication, as I typed it, in text that I can search and copy.
+13. Adding or changing a dedication changes nothing above the foot of the card, nor the card's size.
 
 ## Other rules
 - An imagined family has two, three or four children. Two have three things to find, and the others
@@ -62,8 +64,13 @@ None.
   child's seating plan says that the other seats were for guests.
 - Long names and addresses are set smaller or on two lines, but never cut short or under 12 pixels.
 - Respelling a name or the address moves nothing on the map.
-- In a family file, `address`, `child` and `lost` are in lower case, a year is four digits, and a
-  name can't hold a comma. A tab isn't a space. A byte-order mark at the start is ignored.
+- A dedication is centered where the line about belongings was, and moves right if it needs the
+  room. A long one is set smaller, down to 12 pixels, and only then on two lines. Those break after
+  a space if they can, get no hyphen, and are searched and copied as one piece of text.
+- The request and the card's number stay just as they are, whatever the dedication.
+- In a family file, `address`, `child`, `lost` and `dedication` are in lower case, a year is four
+  digits, and a name can't hold a comma. A tab isn't a space. A byte-order mark at the start is
+  ignored.
 - Names that differ only in their capitals are different names. Two spaces in a row are printed as
   two.
 - `--out` replaces a file that's already there.
