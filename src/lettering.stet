@@ -5,9 +5,16 @@
 pub const smallest_size = 12
 
 pub fn plain_width(words: Str, size: Int) -> F64 {
-  require words.is_ascii()
+  F64(size * words.char_list().sum(plain_letter)) / 100.0
+}
 
-  F64(size * words.bytes.sum(byte => plain_ascii[Int(byte) - 0x20])) / 100.0
+fn plain_letter(letter: Char) -> Int {
+  match letter {
+    ' '..='~' => plain_ascii[Int(letter) - 0x20]
+    'À'..='ſ' => plain_accented[Int(letter) - 0xc0]
+    '’' => 32
+    else => panic("a family file with any other character is refused")
+  }
 }
 
 pub fn bold_width(words: Str, size: Int) -> F64 {
@@ -39,6 +46,17 @@ const plain_ascii = [
   64, 64, 34, 34, 84, 84, 84, 56, 102, 69, 69, 73, 77, 67, 62, 78, 76, 30, 50, 67, 56, 87, 75, 79,
   67, 79, 73, 67, 62, 74, 69, 99, 69, 67, 69, 39, 34, 39, 84, 56, 50, 62, 64, 55, 64, 62, 36, 64,
   64, 28, 28, 58, 28, 98, 64, 62, 64, 64, 42, 53, 40, 64, 60, 82, 60, 60, 53, 64, 34, 64, 84,
+]
+
+const plain_accented = [
+  69, 69, 69, 69, 69, 69, 100, 73, 67, 67, 67, 67, 30, 30, 30, 30, 78, 75, 79, 79, 79, 79, 79, 84,
+  79, 74, 74, 74, 74, 67, 67, 63, 62, 62, 62, 62, 62, 62, 99, 55, 62, 62, 62, 62, 28, 28, 28, 28,
+  62, 64, 62, 62, 62, 62, 62, 84, 62, 64, 64, 64, 64, 60, 64, 60, 69, 62, 69, 62, 69, 62, 73, 55,
+  73, 55, 73, 55, 73, 55, 78, 64, 78, 64, 67, 62, 67, 62, 67, 62, 67, 62, 67, 62, 78, 64, 78, 64,
+  78, 64, 78, 64, 76, 64, 92, 70, 30, 28, 30, 28, 30, 28, 30, 28, 30, 28, 74, 56, 50, 28, 67, 58,
+  58, 56, 28, 56, 28, 56, 38, 56, 35, 57, 29, 75, 64, 75, 64, 75, 64, 82, 75, 64, 79, 62, 79, 62,
+  79, 62, 107, 103, 73, 42, 73, 42, 73, 42, 67, 53, 67, 53, 67, 53, 67, 53, 62, 40, 62, 40, 62, 40,
+  74, 64, 74, 64, 74, 64, 74, 64, 74, 64, 74, 64, 99, 82, 67, 60, 67, 69, 53, 69, 53, 69, 53, 36,
 ]
 
 const bold_ascii = [

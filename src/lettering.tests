@@ -4,7 +4,7 @@ import ./svg { Font, xy }
 
 test "each letter gets the room that it takes in the widest font, and little more" {
   is_bold = each(false, true)
-  for letter in samples.letters().filter(letter => is_bold or letter.is_ascii()) {
+  for letter in samples.letters() {
     words = "i{letter}i"
     drawn = svg.text(xy(0.0, 0.0), words, Font { size: 100, is_bold })
     room = if is_bold { bold_width(words, 100) } else { plain_width(words, 100) }

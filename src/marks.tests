@@ -248,12 +248,16 @@ fn text_corners(tag: Tag, words: Str, typeface: Typeface) -> List<Pixel> {
     :dejavu_sans => if is_bold { dejavu_bold_widths } else { dejavu_plain_widths }
   }
 
-  accented = if typeface is :helvetica { accented_widths } else { dejavu_accented_widths }
+  accented = match typeface {
+    :helvetica => if is_bold { accented_widths } else { plain_accented_widths }
+    :dejavu_sans => if is_bold { dejavu_accented_widths } else { dejavu_plain_accented_widths }
+  }
+
   width = size / 1000.0 * F64(words.char_list().sum(letter => match letter {
     ' '..='~' => widths[Int(letter) - 32]
     '’' => widths[95]
     '–' => widths[96]
-    'À'..='ſ' if is_bold => accented[Int(letter) - 0xc0]
+    'À'..='ſ' => accented[Int(letter) - 0xc0]
     else => panic("the width of {letter} isn't known")
   }))
 
@@ -339,6 +343,35 @@ const dejavu_accented_widths = [
   770, 493, 720, 595, 720, 595, 720, 595, 720, 595, 682, 478, 682, 478, 682, 478, 812, 712, 812,
   712, 812, 712, 812, 712, 812, 712, 812, 712, 1103, 924, 724, 652, 724, 725, 582, 725, 582, 725,
   582, 435,
+]
+
+// These are for the same letters, when they aren't bold.
+const plain_accented_widths = [
+  667, 667, 667, 667, 667, 667, 1000, 722, 667, 667, 667, 667, 278, 278, 278, 278, 722, 722, 778,
+  778, 778, 778, 778, 584, 778, 722, 722, 722, 722, 667, 667, 611, 556, 556, 556, 556, 556, 556,
+  889, 500, 556, 556, 556, 556, 278, 278, 278, 278, 556, 556, 556, 556, 556, 556, 556, 549, 611,
+  556, 556, 556, 556, 500, 556, 500, 667, 556, 667, 556, 667, 556, 722, 500, 722, 500, 722, 500,
+  722, 500, 722, 615, 722, 556, 667, 556, 667, 556, 667, 556, 667, 556, 667, 556, 778, 556, 778,
+  556, 778, 556, 778, 556, 722, 556, 722, 556, 278, 278, 278, 278, 278, 278, 278, 222, 278, 278,
+  735, 444, 500, 222, 667, 500, 500, 556, 222, 556, 222, 556, 292, 556, 334, 556, 222, 722, 556,
+  722, 556, 722, 556, 604, 723, 556, 778, 556, 778, 556, 778, 556, 1000, 944, 722, 333, 722, 333,
+  722, 333, 667, 500, 667, 500, 667, 500, 667, 500, 611, 278, 611, 375, 611, 278, 722, 556, 722,
+  556, 722, 556, 722, 556, 722, 556, 722, 556, 944, 722, 667, 500, 667, 611, 500, 611, 500, 611,
+  500, 222,
+]
+
+const dejavu_plain_accented_widths = [
+  684, 684, 684, 684, 684, 684, 974, 698, 632, 632, 632, 632, 295, 295, 295, 295, 775, 748, 787,
+  787, 787, 787, 787, 838, 787, 732, 732, 732, 732, 611, 605, 630, 613, 613, 613, 613, 613, 613,
+  982, 550, 615, 615, 615, 615, 278, 278, 278, 278, 612, 634, 612, 612, 612, 612, 612, 838, 612,
+  634, 634, 634, 634, 592, 635, 592, 684, 613, 684, 613, 684, 613, 698, 550, 698, 550, 698, 550,
+  698, 550, 770, 635, 775, 635, 632, 615, 632, 615, 632, 615, 632, 615, 632, 615, 775, 635, 775,
+  635, 775, 635, 775, 635, 752, 634, 916, 695, 295, 278, 295, 278, 295, 278, 295, 278, 295, 278,
+  590, 556, 295, 278, 656, 579, 579, 557, 278, 557, 278, 557, 375, 557, 342, 562, 284, 748, 634,
+  748, 634, 748, 634, 813, 748, 634, 787, 612, 787, 612, 787, 612, 1070, 1023, 695, 411, 695, 411,
+  695, 411, 635, 521, 635, 521, 635, 521, 635, 521, 611, 392, 611, 392, 611, 392, 732, 634, 732,
+  634, 732, 634, 732, 634, 732, 634, 732, 634, 989, 818, 611, 592, 611, 685, 525, 685, 525, 685,
+  525, 352,
 ]
 
 pub fn area_of(marks: [Mark]) -> Area { around(marks.flat_map(mark => mark.points)) }
