@@ -30,7 +30,7 @@ pub fn draw(seed: u64, ours: Family? = none) -> Text uses nothing {
     svg.placed(xy(30.0, 988.0), seating.draw(made)),
     heading(388.0, "RETRIEVE, THEN HOLD"),
     svg.placed(xy(388.0, 988.0), panels.draw(made, Parent(seed))),
-    footer(seed),
+    footer(seed, made.family.dedication),
   ])
 }
 
@@ -53,12 +53,28 @@ fn heading(x: F64, words: Str) -> Html {
   svg.text(xy(x, 975.0), words, Font { size: 19, color: navy, is_bold: true })
 }
 
-fn footer(seed: u64) -> Html {
+fn footer(seed: u64, dedication: Str?) -> Html {
   request = "Please do not remove this card from the yard."
   warning = "Belongings are smaller than you remember."
+  number = "Card {seed}"
+
+  // The gaps allow for kerning, which can add 24 pixels to a line in DejaVu Sans.
+  left = 30.0 + lettering.bold_width(request, 15) + 20.0
+  right = 1170.0 - lettering.plain_width(number, 15) - 20.0
   Html.join([
     svg.text(xy(30.0, 1695.0), request, Font { size: 15, is_bold: true }),
-    svg.text(xy(620.0, 1695.0), warning, Font { size: 15, anchor: :middle }),
-    svg.text(xy(1170.0, 1695.0), "Card {seed}", Font { size: 15, anchor: :end }),
+    middle_of_foot(dedication else warning, left, right),
+    svg.text(xy(1170.0, 1695.0), number, Font { size: 15, anchor: :end }),
   ])
+}
+
+// There's always more room to the right of the usual place, so long words move that way.
+fn middle_of_foot(words: Str, left: F64, right: F64) -> Html {
+  lettering.Block { size, lines } = lettering.fit_plain(words, right - left, 15)
+  var x = 620.0
+  for line in lines { x = max(x, left + lettering.plain_width(line, size) / 2.0) }
+
+  step = 21.0
+  y = 1695.0 - step * F64(lines.size - 1) / 2.0
+  svg.lines(xy(x, y), lines, step, Font { size, anchor: :middle })
 }

@@ -233,3 +233,56 @@ fn map_in(picture: Str) -> Text {
   below_header = picture.cut_text("Trampoline in service").1 else panic("it has a header")
   below_header.cut_text("SEATING PLAN").0
 }
+
+// Expects the whole dedication to be one text, below the panels, and between the other two texts
+// of the foot, which haven't moved.
+fn expect_dedication_fits(seed: u64, dedication: Str) {
+  paper_only = svg.rect(xy(1.0, 1.0), 1198.0, 1718.0, flat(paper))
+  foot = footer(seed, dedication)
+  expect foot.text().count("<text ") == 3
+  for typeface in Typeface.all {
+    drawn = read_parts([paper_only, foot], typeface)
+    expect_words_fit(drawn)
+
+    (request, lines, number) = (drawn[1], drawn[2..drawn.size - 1], drawn[drawn.size - 1])
+    usual = read_parts([footer(seed, none)], typeface)
+    expect request == usual[0] and number == usual[2]
+    expect lines.map(line => line.source).join("") == dedication
+
+    area = marks.area_of(lines)
+    expect request.area.right < area.left and area.right < number.area.left and area.top > 1666.0
+  }
+}
+
+test "a dedication of any length and any letter fits, even beside the longest number" {
+  set_time_limit(120s)
+  seed: u64 = each(7, 18446744073709551615)
+  for letter in samples.letters().filter(letter => letter != " ") {
+    expect_dedication_fits(seed, letter.repeat(60))
+  }
+
+  for length in 1..=60 { expect_dedication_fits(seed, "Œ".repeat(length)) }
+}
+
+test "so does one with spaces anywhere, or with markup" (seed: u64) {
+  var rng = random.new(seed)
+  letters = dice.shuffled(edit rng, samples.letters())[..3] + [" ", "W", "Œ", "@", "m", "<", "&"]
+  for length in [rng.between(0, 58), 58] {
+    inside = List.filled_by(length, _ => dice.pick(edit rng, letters)).join("")
+    expect_dedication_fits(seed, "W{inside}W")
+  }
+}
+
+test "a short dedication is set just as the line that it replaces" {
+  expect footer(7, "For Mom").text()
+    == footer(7, none).text().replace("Belongings are smaller than you remember.", "For Mom")
+}
+
+test "a dedication changes nothing above the foot, nor the card's size" (seed: u64) {
+  set_time_limit(120s)
+  var owners = samples.any_family(seed), rng = random.new(seed)
+  before = draw(seed, owners)
+  owners.dedication = dice.pick(edit rng, ["For Mom, with love.", "Œ".repeat(60)])
+  expect draw(seed, owners)
+    == before.replace(footer(seed, none).xml(), footer(seed, owners.dedication).xml())
+}

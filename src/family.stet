@@ -44,6 +44,7 @@ pub data Family {
   children: List<Child>,  // eldest first
   losses: List<Loss>,     // what the hail leads to
   still_missing: Loss,    // what went over the tree
+  dedication: Text? = none,
 }
 
 pub fn Family.losses_of(self, child: Size) -> List<Loss> {

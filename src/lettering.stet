@@ -1,7 +1,7 @@
 // How much room words need, in whichever of the card's four fonts sets them widest. Widths are in
 // hundredths of the font's size, rounded up.
 
-// A name or an address is never set smaller than this.
+// A name, an address or a dedication is never set smaller than this.
 pub const smallest_size = 12
 
 pub fn plain_width(words: Str, size: Int) -> F64 {
@@ -39,6 +39,37 @@ pub fn size_to_fit(words: Str, room: F64, largest: Int) -> Int {
   }
 
   panic("a family file limits the length of names and addresses, so that they fit")
+}
+
+pub data Block { size: Int, lines: List<Text> }
+
+// Sets plain words on one line, as large as fits, or else on two lines at the smallest size.
+pub fn fit_plain(words: Str, room: F64, largest: Int) -> Block {
+  require largest >= smallest_size
+  claim result.lines.join("") == words
+  claim smallest_size <= result.size <= largest and 1 <= result.lines.size <= 2
+  claim every line in result.lines { plain_width(line, result.size) <= room }
+
+  for size in reverse smallest_size..=largest {
+    if plain_width(words, size) <= room { return Block { size, lines: [words] } }
+  }
+
+  at = best_break(words, room)
+  Block { size: smallest_size, lines: [words[..at], words[at..]] }
+}
+
+// Returns the byte at which the second line starts. It follows a space if it can, and then makes
+// the two lines as even as it can.
+fn best_break(words: Str, room: F64) -> Int {
+  List
+      .filled_by(words.size, at => at)
+      .filter(at => words.slice(0, at) is not none and wider_part(words, at) <= room)
+      .min_by(at => (not words[..at].ends_with(" "), wider_part(words, at)))
+    else panic("a family file limits the length of a dedication, so that it fits")
+}
+
+fn wider_part(words: Str, at: Int) -> F64 {
+  max(plain_width(words[..at], smallest_size), plain_width(words[at..], smallest_size))
 }
 
 const plain_ascii = [

@@ -190,18 +190,24 @@ fn Frame.inside(self, tag: Tag) -> Frame {
   frame
 }
 
-// Returns the marks in the order that they're painted.
+// Returns the marks in the order that they're painted. Each line of a text is a mark of its own.
 pub fn read_svg(picture: Str, typeface: Typeface = :helvetica) -> List<Mark> {
   var frames: List<Frame> = [Frame { origin: xy(0.0, 0.0), window: none }], marks = List<Mark>()
+  var open_text = ""  // the tag that the next lines take their font from
   for piece in picture.split('<').list()[1..] {
     (source, some(written)) = piece.cut('>') else panic("a tag isn't closed")
-    (tag, top) = (Tag(source), frames.size - 1)
-    words = tag.shown(written)
+    if source.starts_with("text ") and written.is_empty() {
+      open_text = source
+      continue
+    }
+
+    tag = Tag(if source.strip_prefix("tspan") is some(place) { open_text + place } else { source })
+    (words, top) = (tag.shown(written), frames.size - 1)
     match tag.name {
       "svg" | "g" => frames.push(frames[top].inside(tag))
       "/svg" | "/g" => _ = frames.pop()
       "title" => if top > 1 { frames[top].title = words }
-      "/title" | "/text" => {}
+      "/title" | "/text" | "/tspan" => {}
       else => if frames[top].mark(tag, words, typeface) is some(mark) { marks.push(mark) }
     }
   }
@@ -444,4 +450,12 @@ test "words in DejaVu Sans are within a pixel of what Chromium measured" {
 test "words are read back as they were given, even with markup or two spaces in a row" {
   words = each("Smith & Sons <rear>", "\"D'Arcy\" &amp;", "14  Larch   Avenue")
   expect only(read_parts([svg.text(xy(0.0, 0.0), words, svg.Font { size: 12 })])).says(words)
+}
+
+test "each line of a text is read in its own place, in the font of the whole" {
+  font = svg.Font { size: 12, anchor: :middle }
+  expect read_parts([svg.lines(xy(50.0, 9.0), ["For", "Mémé & Pop"], 21.0, font)]) == read_parts([
+    svg.text(xy(50.0, 9.0), "For", font),
+    svg.text(xy(50.0, 30.0), "Mémé & Pop", font),
+  ])
 }

@@ -127,6 +127,23 @@ pub fn text(at: Pixel, words: Str, font: Font) -> Html {
     """
 }
 
+// Sets each line `step` below the last. They're one text, so that a browser finds and copies them
+// as if there were no breaks.
+pub fn lines(at: Pixel, parts: [Text], step: F64, font: Font) -> Html {
+  if parts is [words] { return text(at, words, font) }
+
+  var spans = List<Html>()
+  for index, words in parts {
+    spans.push("<tspan x='{number(at.x)}' y='{number(at.y + step * F64(index))}'>{words}</tspan>")
+  }
+
+  weight = if font.is_bold { 700 } else { 400 }
+  """
+    <text font-size='{font.size}' font-weight='{weight}'
+     fill='{font.color}' text-anchor='{font.anchor.name}' xml:space='preserve'>{spans}</text>
+    """
+}
+
 pub fn document(width: Int, height: Int, title: Str, parts: [Html]) -> Text {
   page: Html = """
     <svg xmlns='http://www.w3.org/2000/svg' viewBox='0 0 {width} {height}'
