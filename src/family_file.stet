@@ -3,6 +3,7 @@ import ./family { Belonging, Child, Family, Loss }
 import ./garden { Kind }
 
 const longest_address = 30
+const longest_dedication = 60
 const longest_name = 12
 const most_children = 4
 const most_losses_each = 2
@@ -31,7 +32,8 @@ pub fn read(contents: [u8]) -> Family {
     every loss in result.losses { was_lost_at_home(loss, result.children) }
   }
 
-  var address: Text? = none, children = List<Child>(), lost = List<Entry>(), line = 0
+  var address: Text? = none, dedication: Text? = none
+  var children = List<Child>(), lost = List<Entry>(), line = 0
   for bytes in (contents.strip_prefix(byte_order_mark) else contents).split('\n') {
     line += 1
     text = (bytes.utf8() else fail fault_on(line, "this isn't UTF-8")).replace("\r", "")
@@ -45,7 +47,12 @@ pub fn read(contents: [u8]) -> Family {
       }
       ("child", some(fields)) => children.push(Entry { line, rest: fields }.child(children))
       ("lost", some(fields)) => lost.push(Entry { line, rest: fields })
-      else => fail fault_on(line, "this should begin with \"address:\", \"child:\" or \"lost:\"")
+      ("dedication", some(words)) => {
+        if dedication is not none { fail fault_on(line, "there's already a dedication") }
+        dedication = printable(line, "the dedication", field(words), longest_dedication)
+      }
+      else =>
+        fail fault_on(line, `this should begin with "address:", "child:", "lost:" or "dedication:"`)
     }
   }
 
@@ -62,10 +69,10 @@ pub fn read(contents: [u8]) -> Family {
     things.push(thing)
   }
 
-  gather(address else fail Fault { words: "there's no address" }, children, things)
+  gather(address else fail Fault { words: "there's no address" }, dedication, children, things)
 }
 
-fn gather(address: Str, children: [Child], things: [Thing]) -> Family {
+fn gather(address: Str, dedication: Str?, children: [Child], things: [Thing]) -> Family {
   over_tree = things.first_where(thing => thing.is_over_tree)
     else fail Fault { words: "nothing has the place \"tree\", and one lost thing has to" }
   losses = things.filter(thing => not thing.is_over_tree).map(thing => thing.loss)
@@ -81,6 +88,7 @@ fn gather(address: Str, children: [Child], things: [Thing]) -> Family {
     children,
     losses: losses.sorted_by(loss => Int(loss.belonging)),
     still_missing: over_tree.loss,
+    dedication,
   }
 }
 

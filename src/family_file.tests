@@ -77,6 +77,18 @@ test "an address is kept as it's typed" {
   expect read(with_line(1, "address: {address}")).address == address
 }
 
+test "a dedication is kept as it's typed, on any line, and changes nothing else" {
+  dedication = each("7", "For Mom,  with love: <A&B>", "lost: ’ !~Àſ", "Œ".repeat(60))
+  var lines = copy larch_avenue
+  lines.insert(each(0..=6), "  dedication :  {dedication} \r")
+  expect read(lines.join("\n")) == Family { ..read(larch_avenue.join("\n")), dedication }
+}
+
+test "a second dedication is to blame, even if it's the same" {
+  expect verdict(with_line(7, "dedication: For Mom\n\ndedication: For Mom"))
+    == "line 9: there's already a dedication"
+}
+
 test "each belonging and place is known by the card's word for it, in any capitals" {
   file = "address: 1\nchild: A, 1900, 1916\nlost: A, THING, 1903, PLACE\nlost: A, OTHER, 1916, Tree"
   (belonging, kind) = (each(Belonging.all), each(Kind.all.filter(kind => kind.place is not none)))
@@ -107,8 +119,11 @@ test "a line that's to blame is named, with its fault" {
     (1, "address: 14\tLarch", "the address has a character that the card can't print, U+0009"),
     (1, "address: 14½ Larch", "the address has a character that the card can't print, U+00BD"),
     (7, "address: 14 Larch Avenue", "there's already an address"),
-    (7, "pet: Rex", "this should begin with \"address:\", \"child:\" or \"lost:\""),
-    (7, "child", "this should begin with \"address:\", \"child:\" or \"lost:\""),
+    (7, "pet: Rex", `this should begin with "address:", "child:", "lost:" or "dedication:"`),
+    (7, "child", `this should begin with "address:", "child:", "lost:" or "dedication:"`),
+    (7, "dedication:  ", "the dedication has to have 1 to 60 characters"),
+    (7, "dedication: {"x".repeat(61)}", "the dedication has to have 1 to 60 characters"),
+    (7, "dedication: Mom\t", "the dedication has a character that the card can't print, U+0009"),
     (2, "child: Ada, 1988", "a child has a name, a year of birth and a year of moving away"),
     (2, "child: A, B, 1988, 2007", "a child has a name, a year of birth and a year of moving away"),
     (2, "child: , 1988, 2007", "the name has to have 1 to 12 characters"),

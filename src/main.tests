@@ -70,17 +70,18 @@ fn expect_card_says(seed: u64, file: Str, wanted: [Str]) -> List<Text> {
   words
 }
 
+const larch_avenue = """
+  address: 14 Larch Avenue
+  child: Ada, 1988, 2007
+  child: José, 1991, 2009
+  lost: Ada, sandal, 1995, pond
+  lost: José, retainer, 2003
+  lost: José, toy car, 1998, tree
+  """
+
 test "Ada and José's card says what their file says" with scenarios {
   set_time_limit(120s)
-  file = """
-    address: 14 Larch Avenue
-    child: Ada, 1988, 2007
-    child: José, 1991, 2009
-    lost: Ada, sandal, 1995, pond
-    lost: José, retainer, 2003
-    lost: José, toy car, 1998, tree
-    """
-  words = expect_card_says(7, file, [
+  words = expect_card_says(7, larch_avenue, [
     "14 Larch Avenue|Trampoline in service 1994–2006",
     "Ada|Moved away 2007",
     "José|Moved away 2009",
@@ -190,5 +191,51 @@ test "a file that can't be read is reported" with scenarios {
     expect run_command("7 --family family.txt -o ours.svg")
       == CommandResult { exit_code: 1, stderr: "landed: \"family.txt\": no such file or folder\n" }
     expect read_file("ours.svg") is none
+  })
+}
+
+const request = "Please do not remove this card from the yard."
+
+test "a dedication takes the place of one line, and all else is as it was" with scenarios {
+  set_time_limit(120s)
+  dedication = each("For Mom, with love.", "lí".repeat(30))
+  with_tool(() => {
+    write_file("family.txt", larch_avenue)
+    before = run_command("7 --family family.txt").stdout
+    write_file("family.txt", "{larch_avenue}\ndedication: {dedication}\n")
+    expect run_command("7 --family family.txt -o present.svg") == CommandResult {}
+    picture = read_file("present.svg") else panic("the card wasn't saved")
+    expect picture == before.replace("Belongings are smaller than you remember.", dedication)
+    expect picture.contains(">{dedication}<")
+  })
+}
+
+test "Zoë's dedication is as she typed it, in an untidy file" with scenarios {
+  set_time_limit(120s)
+  file = "  dedication :  À Mémé & Pop: <3, Zoë \r\n\r\naddress: 2 Plover Lane\r\n"
+    + "child: Zoë, 1995, 2014\r\nlost: Zoë, toy rabbit, 2001, tulips\r\n"
+    + "lost: Zoë, house key, 2008, tree"
+  _ = expect_card_says(42, file, ["{request}|À Mémé & Pop: <3, Zoë|Card 42"])
+}
+
+test "the widest dedication is whole, on the largest seed" with scenarios {
+  set_time_limit(120s)
+  (seed, half) = (u64.max_value(), "Œ".repeat(30))
+  file = "{larch_avenue}\ndedication: {half}{half}"
+  _ = expect_card_says(seed, file, ["{request}|{half}|{half}|Card {seed}"])
+}
+
+test "a faulty or second dedication is refused, and an unknown word is offered it" with scenarios {
+  (before, after, fault) = each(
+    ("", "dedication: {"lí".repeat(30)}l\n", "line 7: the dedication has to have 1 to 60"),
+    ("\ndedication:  \n", "", "line 2: the dedication has to have 1 to 60"),
+    ("dedication: For Mom\n", "dedication: For Dad\n", "line 8: there's already a dedication"),
+    ("", "dedication: For Mom ♥\n", "line 7: the dedication has a character"),
+    ("", "for: Mom\n", "dedication:"),
+  )
+  with_tool(() => {
+    write_file("family.txt", "{before}{larch_avenue}\n{after}")
+    refusal = run_command("7 --family family.txt")
+    expect refusal.exit_code == 1 and refusal.stdout == "" and refusal.stderr.contains(fault)
   })
 }
