@@ -28,6 +28,7 @@ the seats and the parent.
     lost: Ada, sandal, 1995, pond
     lost: José, retainer, 2003
     lost: José, toy car, 1998, tree
+    dedication: For Mom, with love.
 
 The file is UTF-8, with its lines in any order. Blank lines, carriage returns and spaces around a
 field are ignored.
@@ -40,7 +41,10 @@ field are ignored.
   owner's birth to the year of moving away. The seed places a thing that has no place.
 - Exactly one thing has the place `tree`: it went over the tree. Every child has something else to
   find.
-- Names and the address may hold printable ASCII, ’ and U+00C0 to U+017F, and are printed as typed.
+- **`dedication:`** There's one at most, of 1 to 60 characters. It may hold commas and colons. It's
+  printed at the foot of the card, in place of "Belongings are smaller than you remember."
+- Names, the address and the dedication may hold printable ASCII, ’ and U+00C0 to U+017F, and are
+  printed as typed.
 
 Capitals don't matter in a belonging or a place, and none may appear twice.
 
@@ -56,12 +60,13 @@ Any other file is refused with one fault, such as `line 6: Ben can only have los
 A seed imagines a family (`family`), or `family_file` reads one. `search` then tries gardens
 (`garden`) until it has one where the bounces work (`flight`, `plan`), can be told apart (`sight`)
 and leave room for `labels`. If a family remembers where things are, `fitting` puts that furniture
-where a bounce can reach it. `card` lays out the result, with names sized by `lettering`, and the
+where a bounce can reach it. `card` lays out the result, with words sized by `lettering`, and the
 other modules in src/ draw its parts. The hail (`weather`) fits in around the arcs, and furniture
 that would barely show is left out of the picture (`scraps`).
 
 ## What you can rely on
-The proofs are about a card's plan, and end where drawing begins. They cover runs that don't panic.
+The proofs are about a card's plan and its lettering, and end where drawing begins. They cover runs
+that don't panic.
 
 **Proved**
 - A stone's path is a parabola between its two ends, under steady gravity, with no drag. Each dot of
@@ -75,6 +80,8 @@ The proofs are about a card's plan, and end where drawing begins. They cover run
   away. The plan has just the family that was read. That this is what the file says is only tested.
 - The trampoline's years of service take in every loss.
 - Every seat is on the mat, and more than a hollow's width from any other.
+- Fitting a dedication drops and changes nothing, and gives one or two lines of 12 pixels or larger.
+  That there's always a way to fit it, and how it's printed, are only tested.
 
 **Checked for every card,** with a proof that the check is right and that the search can't skip it:
 - Each arc starts in its own child's hollow, as steeply as that says and within 18 degrees of its
@@ -123,9 +130,12 @@ arcs between versions, and the picture. For that, the tests read the finished SV
   file are whole, and 12 pixels or larger.
 - The map, the hail, the gardens, the seating plan and the panels are as true for generated families
   of every size. Respelling their names or address moves nothing on the map.
+- A dedication is whole, in one piece of text, between the request and the card's number, even in
+  the widest letters and beside the longest number. It changes nothing else on the card.
 
 test/places.sh gives the slowest mixes of places ten seconds each. slow/mixes.py does that for all
 6,936 mixes, on one seed each, and isn't part of the gate. test/imagined.sh holds 40 imagined cards
-to their exact bytes.
+to their exact bytes, and test/undedicated.sh does that for 20 of a family with no dedication.
 
-Whether a sandal looks like a sandal, or hail like hail, was only checked by eye.
+Whether a sandal looks like a sandal, or hail like hail, was only checked by eye. That a dedication
+on two lines can be searched and copied whole was only checked by hand, in Chromium.
