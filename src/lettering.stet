@@ -61,10 +61,9 @@ pub fn fit_plain(words: Str, room: F64, largest: Int) -> Block {
 // Returns the byte at which the second line starts. It follows a space if it can, and then makes
 // the two lines as even as it can.
 fn best_break(words: Str, room: F64) -> Int {
-  List
-      .filled_by(words.size, at => at)
-      .filter(at => words.slice(0, at) is not none and wider_part(words, at) <= room)
-      .min_by(at => (not words[..at].ends_with(" "), wider_part(words, at)))
+  breaks = List.filled_by(words.size, at => at).filter(at => words.slice(0, at) is not none)
+  fitting = breaks.filter(at => wider_part(words, at) <= room)
+  fitting.min_by(at => (not words[..at].ends_with(" "), wider_part(words, at)))
     else panic("a family file limits the length of a dedication, so that it fits")
 }
 
