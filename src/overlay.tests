@@ -304,6 +304,15 @@ type Intruder = furniture | tree | lost_thing
 // Few seeds put anything near an exit, so this moves things there.
 test "whatever is moved near an exit, a map that has room for labels still shows it" (seed: u64) {
   set_time_limit(120s)
+  expect_exits_survive_crowding(seed)
+}
+
+test "that holds for a pond, which has no height" {
+  set_time_limit(120s)
+  expect_exits_survive_crowding(33004)
+}
+
+fn expect_exits_survive_crowding(seed: u64) {
   made = search.plan_for(seed)
   expect what_covers_exits(made, map_of(made)) == []
 

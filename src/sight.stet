@@ -92,8 +92,9 @@ pub fn shows_exits(yard: Garden, things: [Pixel]) -> Bool {
   blocks =
     furniture.map(fixture => fixture.block) + [yard.tree.trunk(), yard.tree.back_then().block()]
   yard.exits.flat_map(way_out).all(point => {
-    // The margins keep a corner from getting in between two points.
-    not blocks.any(block => view.hides(block.widened(5), point))
+    // The margins keep a corner from getting in between two points. A pond has no height, but still
+    // covers the ground that it's on.
+    not blocks.any(block => view.hides(Block { ..block.widened(5), top: max(block.top, 1) }, point))
       and not is_against_crown(point, yard, 3.0)
       and things.all(thing => thing.distance(project(point)) >= thing_radius)
   })
