@@ -65,43 +65,47 @@ other modules in src/ draw its parts. The hail (`weather`) fits in around the ar
 that would barely show is left out of the picture (`scraps`).
 
 ## What you can rely on
-The proofs are about a card's plan and its lettering, and end where drawing begins. They cover runs
-that don't panic.
+The program first plans a card: the family, the garden, the flights and the room for each label.
+Then it draws that plan. The proofs are about the plan, and about fitting a dedication. That the
+picture shows the plan is only tested, and so is that the program doesn't crash.
 
 **Proved**
-- A stone's path is a parabola between its two ends, under steady gravity, with no drag. Each dot of
-  an arc is the place on paper of a point on that path, to within a centimeter along each axis.
-- If the test of clearance passes an arc, the stone is outside the obstacle at each of the flight's
-  6,400 steps, which are a few millimeters apart. Here a stone is a point, and an obstacle is the
-  box around it.
+- A stone flies in a parabola, under steady gravity, with no drag. Each dot of an arc marks a point
+  of that flight, to within a centimeter in each direction.
 - In an imagined family, everything was lost while its owner was 6 to 15, and every child moved away
   at 18, by 2021.
 - In a family from a file, everything was lost by one of its children, between turning 3 and moving
-  away. The plan has just the family that was read. That this is what the file says is only tested.
+  away. Planning the card changes nothing about that family. Reading it rightly from the file is
+  only tested.
 - The trampoline's years of service take in every loss.
-- Every seat is on the mat, and more than a hollow's width from any other.
-- Fitting a dedication drops and changes nothing, and gives one or two lines of 12 pixels or larger.
-  That there's always a way to fit it, and how it's printed, are only tested.
+- The middle of every seat is on the mat, and more than a hollow's width from any other's.
+- Fitting a dedication to the foot keeps every character, on one or two lines of 12 pixels or
+  larger. That every dedication can be fitted is only tested.
 
-**Checked for every card,** with a proof that the check is right and that the search can't skip it:
-- Each arc starts in its own child's hollow, as steeply as that says and within 18 degrees of its
-  lean. It leaves at 14 m/s at most, and comes down at 45 degrees or steeper. The functions that
-  measure the 18 degrees are only tested.
-- Each arc to a lost thing clears every building, fence, hedge and ornament, and the tree, and ends
-  on top of something that's in the garden.
-- The remaining arc clears all of those too, with the tree as it used to be. Today it reaches the
-  crown before it lands, and stops there, and no other arc is stopped. The crown is a ball, which is
-  looked for at every 16th step, to within a centimeter or two.
-- Every child has something to find, and no two share a hollow. The arcs lead to just the things
-  that the family lost, with the same owners and years. A thing whose place is remembered ends on
-  that kind of place.
-- The place that's kept for a label overlaps no other label's, and no dot of an arc.
+**Checked for every card,** by checks that are proved. A garden that fails one is never drawn.
+- Each arc starts in its own child's hollow, at that hollow's slope, and within 18 degrees of the
+  way that it leans. Measuring those degrees is only tested.
+- Each stone leaves at 14 m/s at most, and its flight comes down at 45 degrees or steeper.
+- Each arc to a lost thing clears every building, fence, hedge and ornament, and the tree. It ends
+  on top of something in the garden, which is the right kind of place if your file names one.
+- Just one arc is stopped by the crown of today's tree. It clears everything else, and would have
+  cleared the tree as it used to be.
+- Every other arc leads to something that the family lost, with the right owner and year. Each lost
+  thing has such an arc, apart from the one that went over the tree.
+- Every child has something to find, and a hollow of their own.
+- The room that's kept for a label overlaps no other label's, and no dot of an arc.
+
+In those rules a stone is a point, and it clears a thing if it stays out of the box around it. That
+holds at each of a flight's 6,400 steps, which are a few millimeters apart. The crown that stops an
+arc is a ball. The stone is checked against it at every 16th step, to within a centimeter or two.
 
 **Checked for every card,** by checks that are only tested:
 - No two arcs cross on paper. Two from one hollow may weave as they set out, but never once they've
-  been more than a pixel apart. No dot touches another child's hollow, counting both white edges.
-  It's proved that the search can't skip these two checks.
+  been more than a pixel apart.
+- No dot touches another child's hollow, counting both white edges.
 - Nothing stands in front of a lost thing, no label covers one, and each exit can be seen.
+
+It's proved that the first two of these checks are never skipped.
 
 The tests also fly each stone again by Newton's laws.
 
