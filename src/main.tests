@@ -239,3 +239,43 @@ test "a faulty or second dedication is refused, and an unknown word is offered i
     expect refusal.exit_code == 1 and refusal.stdout == "" and refusal.stderr.contains(fault)
   })
 }
+
+const ada_and_ben = """
+  address: 14 Larch Avenue
+  child: Ada, 1988, 2007
+  child: Ben, 1991, 2009
+  lost: Ada, sandal, 1995, tulips
+  lost: Ada, watch, 2000, shed
+  lost: Ben, mitten, 1997, rain barrel
+  lost: Ben, toy car, 1998, tree
+
+  """
+
+test "a card isn't saved over the family file, however that's spelled" with scenarios {
+  set_time_limit(120s)
+  command = each(
+    "7 --family family.txt -o family.txt",
+    "7 --family family.txt -o ./family.txt",
+    "--out cards/../family.txt --family ./family.txt",
+  )
+  with_tool(() => {
+    write_file("family.txt", ada_and_ben)
+    write_file("card.svg", "an old card\n")
+    write_file("cards/old.svg", "an old card\n")
+    refusal = run_command(command)
+    expect refusal.exit_code == 1 and refusal.stdout == ""
+    expect refusal.stderr.contains("family file") and refusal.stderr.count("\n") == 1
+    expect read_file("family.txt") == ada_and_ben and read_file("card.svg") == "an old card\n"
+  })
+}
+
+test "any other file is replaced, even a copy of the family file" with scenarios {
+  set_time_limit(120s)
+  with_tool(() => {
+    write_file("family.txt", ada_and_ben)
+    write_file("card.svg", each("an old card\n", ada_and_ben))
+    expect run_command("7 --family family.txt -o card.svg") == CommandResult {}
+    expect read_file("card.svg") == card.draw(7, family_file.read(ada_and_ben))
+    expect read_file("family.txt") == ada_and_ben
+  })
+}
