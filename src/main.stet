@@ -21,6 +21,16 @@ Options is cli.Cli {
 // A seed that we choose is short, so that it's easy to copy from the foot of the card.
 const fresh_seeds = 1_000_000
 
+// Rule 14 in NOTES.md. Nothing is saved until the disk has said that the place isn't a file that
+// was read, and there's no other way to change a file.
+claim before io.save_or_print(out, _) {
+  every io.read(input, _) returned _ {
+    if out is some(place) { io.is_same_file(input, place) returned false }
+  }
+}
+
+claim never uses files except [io.read, io.is_same_file, io.save_or_print]
+
 fn main() -> u8 {
   options = cli.read<Options>("landed") catch e { return cli.report(e) }
   var ours: Family? = none
