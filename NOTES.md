@@ -74,4 +74,4 @@ None.
   ignored.
 - Names that differ only in their capitals are different names. Two spaces in a row are printed as
   two.
-- `--out` replaces a file that's already there.
+- If the place to save is the family file, that's the fault that's reported, whatever the file holds.

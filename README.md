@@ -15,6 +15,10 @@ A seed is a whole number from 0 to 2^64 - 1. A card typically takes a tenth of a
 code is 2 for a wrong command line, and 1 if a family file is refused, or the card couldn't be made
 or saved.
 
+`-o` replaces a file that's already there, unless it's the family file, by any spelling or link.
+Then the exit code is 1, and nothing is printed or saved. A shell's `>` empties its file before the
+program starts, so save with `-o`.
+
 The words are text, which you can search and copy. They fit in Helvetica, Arial, Liberation Sans and
 DejaVu Sans. Those four are the limit: on a machine with none of them, words may overlap.
 
@@ -66,10 +70,13 @@ that would barely show is left out of the picture (`scraps`).
 
 ## What you can rely on
 The program first plans a card: the family, the garden, the flights and the room for each label.
-Then it draws that plan. The proofs are about the plan, and about fitting a dedication. That the
+Then it draws that plan. The proofs are about the plan, fitting a dedication, and saving. That the
 picture shows the plan is only tested, and so is that the program doesn't crash.
 
 **Proved**
+- The card is only saved once the system has said that the place isn't the family file, and the
+  program changes no file in any other way. That the system sees through each spelling and link is
+  only tested, and a link that's changed while the card is being drawn isn't noticed.
 - A stone flies in a parabola, under steady gravity, with no drag. Each dot of an arc marks a point
   of that flight, to within a centimeter in each direction.
 - In an imagined family, everything was lost while its owner was 6 to 15, and every child moved away

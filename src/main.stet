@@ -35,6 +35,16 @@ fn main() -> u8 {
   options = cli.read<Options>("landed") catch e { return cli.report(e) }
   var ours: Family? = none
   if options.family is some(file) {
+    if options.out is some(out) {
+      is_same = io.is_same_file(file.path(), out.path()) catch e {
+        return io.report(1, "landed: {e}")
+      }
+
+      if is_same {
+        return io.report(1, "landed: {out.path()}: won't save over the family file")
+      }
+    }
+
     contents = io.read(file.path()) catch e { return io.report(1, "landed: {e}") }
     ours = family_file.read(contents) catch fault {
       return io.report(1, "landed: {file.path()}: {unquoted_line(fault.words)}")
