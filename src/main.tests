@@ -1,6 +1,7 @@
 // These tests run the real main on a simulated machine.
 import server/scenarios { CommandResult, read_file, run_command, write_file }
 import ./marks
+import ./samples { ada_and_ben }
 
 fn with_tool(scene: fn()) { scenarios.run(main, autostart: false, scene) }
 
@@ -239,17 +240,6 @@ test "a faulty or second dedication is refused, and an unknown word is offered i
     expect refusal.exit_code == 1 and refusal.stdout == "" and refusal.stderr.contains(fault)
   })
 }
-
-const ada_and_ben = """
-  address: 14 Larch Avenue
-  child: Ada, 1988, 2007
-  child: Ben, 1991, 2009
-  lost: Ada, sandal, 1995, tulips
-  lost: Ada, watch, 2000, shed
-  lost: Ben, mitten, 1997, rain barrel
-  lost: Ben, toy car, 1998, tree
-
-  """
 
 test "a card isn't saved over the family file, however that's spelled" with scenarios {
   set_time_limit(120s)

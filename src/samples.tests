@@ -54,6 +54,17 @@ pub fn numbers_in(marks: [Mark]) -> List<Mark> {
   marks.filter(mark => mark.shape is :text and mark.source.to_int() is some(1..=99))
 }
 
+pub const ada_and_ben = """
+  address: 14 Larch Avenue
+  child: Ada, 1988, 2007
+  child: Ben, 1991, 2009
+  lost: Ada, sandal, 1995, tulips
+  lost: Ada, watch, 2000, shed
+  lost: Ben, mitten, 1997, rain barrel
+  lost: Ben, toy car, 1998, tree
+
+  """
+
 // Returns a family that a file could describe: of any size, with any years, and with most of its
 // places remembered.
 pub fn any_family(seed: u64) -> Family {

@@ -1,6 +1,7 @@
 // These tests read the gardens on the finished card, and hold them to the plan.
 import random
 import ./family
+import ./family_file
 import ./marks { Mark, area_of, copies_of, only }
 import ./samples { Sample, map_area }
 import ./view { project }
@@ -97,7 +98,7 @@ fn expect_no_scraps(yard: Garden, finds: [Find], gardens: [Mark], over_map: [Mar
   drawings = yard.fixtures.map(fixtures.draw) + [fixtures.tree(yard.tree)]
 
   // The dots of an arc are too small to hide anything.
-  var in_front = over_map.filter(mark => mark.shape is not :circle or mark.fill == svg.ink)
+  var in_front = over_map.filter(mark => not is_dot(mark))
   for index in yard.back_to_front().reversed() {
     drawing = marks.read_parts([drawings[index]])
     is_drawn = is_among(drawing, gardens)
@@ -138,4 +139,40 @@ fn share_showing(drawing: [Mark], in_front: [Mark]) -> F64 {
 test "the gardens are drawn as planned for a family from a file" (seed: u64) {
   set_time_limit(120s)
   expect_true_gardens(Sample(seed, samples.any_family(seed)))
+}
+
+// How much of its place shows, for each lost thing that isn't in a gutter.
+fn shares_of_places(finds: [Find], gardens: [Mark], over_map: [Mark]) -> List<F64> {
+  finds.filter(find => find.place.kind is not :gutter).map(find => {
+    drawing = unmoved(fixtures.draw(find.place), gardens)
+    painted = gardens.find(drawing[0]) else panic("it was found")
+    printed = over_map.filter(mark => {
+      not is_dot(mark) and mark.title != "Hailstone" and mark.title != find.loss.belonging.label
+    })
+
+    share_showing(drawing, gardens[painted + drawing.size..] + printed)
+  })
+}
+
+fn is_dot(mark: Mark) -> Bool { mark.shape is :circle and mark.fill != svg.ink }
+
+fn expect_places_show(sample: Sample) {
+  shares = shares_of_places(sample.made.finds, gardens_in(sample), sample.over_map())
+  expect shares.filter(share => share <= 0.45) == []
+}
+
+test "the barrel, doghouse, tulips and hedge that were hidden now show, for the same families" {
+  set_time_limit(120s)
+  sample = Sample(each(104590, 631, 1410, 2466))
+  var rng = random.new(sample.seed)
+  expect sample.made.family == family.imagine(edit rng)
+  expect_places_show(sample)
+}
+
+test "so does the rain barrel that Ben's mitten is known to be in" {
+  set_time_limit(120s)
+  sample = Sample(8932, family_file.read(samples.ada_and_ben))
+  expect Set.of(sample.made.finds.map(find => (find.loss.belonging, find.place.kind)))
+    == Set.of([(:sandal, :flowers), (:watch, :shed), (:mitten, :barrel)])
+  expect_places_show(sample)
 }
