@@ -23,6 +23,7 @@ None.
 12. The card has my whole dedication, as I typed it, in text that I can search and copy.
 13. Adding or changing a dedication changes nothing above the foot of the card, nor the card's size.
 14. The program never saves over the family file that it was given.
+15. I can see the place that each panel names, under its lost thing on the map.
 
 ## Other rules
 - An imagined family has two, three or four children. Two have three things to find, and the others

@@ -1,11 +1,10 @@
 // These tests read the map on the finished card, and hold it to the plan.
 import random { Rng }
-import ./dice
 import ./family { Loss }
 import ./flight { Arc }
 import ./marks { Mark, area_of, copies_of, nearest, only }
 import ./outlines
-import ./samples { Sample, map_area, numbers_in }
+import ./samples { Intruder, Sample, map_area, numbers_in }
 import ./search
 import ./space { at }
 
@@ -299,8 +298,6 @@ test "an exit isn't covered by a shed, a lost thing, the tree or a number" {
   expect what_covers_exits(made, drawn) == []
 }
 
-type Intruder = furniture | tree | lost_thing
-
 // Few seeds put anything near an exit, so this moves things there.
 test "whatever is moved near an exit, a map that has room for labels still shows it" (seed: u64) {
   set_time_limit(120s)
@@ -335,22 +332,7 @@ fn move_near(edit rng: Rng, take made: Plan, intruder: Intruder, exit: Exit) -> 
   toward_reader = rng.below(150)
   spot =
     exit.beyond(rng.between(-40, 300), rng.between(-90, 90)).plus(toward_reader, 2 * toward_reader)
-  standing = made.garden.fixtures.map(fixture => fixture.block) + [made.garden.tree.block()]
-  match intruder {
-    :furniture => {
-      kind = dice.pick(edit rng, garden.Kind.all.filter(kind => kind.stands_free()))
-      block = space.Block.around(spot, kind.width, kind.depth, kind.top)
-      if standing.any(other => other.overlaps(block)) { return none }
-      made.garden.fixtures.push(garden.Fixture { kind, block })
-    }
-    :tree => {
-      made.garden.tree.crown = spot.plus(0, 0, made.garden.tree.crown.z)
-      if standing.any(other => other.overlaps(made.garden.tree.block())) { return none }
-    }
-    :lost_thing => made.finds[0].arc.to = spot
-  }
-
-  made
+  samples.intrude(edit rng, made, intruder, spot)
 }
 
 // Returns the color of each mark that's over an exit's arrow, from its gap to its tip, or is

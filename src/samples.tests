@@ -1,5 +1,5 @@
 // For tests: a finished card as a reader sees it, beside the plan that it should show.
-import random
+import random { Rng }
 import ./card
 import ./dice
 import ./family { Belonging, Child, Family, Loss }
@@ -7,6 +7,7 @@ import ./garden { Kind }
 import ./marks { Area, Mark, only }
 import ./plan { Plan }
 import ./search
+import ./space { Point }
 import ./svg { white }
 import ./view
 
@@ -92,6 +93,28 @@ pub fn any_family(seed: u64) -> Family {
   still_missing = Loss { ..losses.remove(over_tree), place: none }
   losses.sort_by(loss => Int(loss.belonging))
   Family { address: "14 Larch Avenue", children, losses, still_missing }
+}
+
+pub type Intruder = furniture | tree | lost_thing
+
+// Moves something to this spot on the map. Returns none if something already stands there.
+pub fn intrude(edit rng: Rng, take made: Plan, intruder: Intruder, spot: Point) -> Plan? {
+  standing = made.garden.fixtures.map(fixture => fixture.block) + [made.garden.tree.block()]
+  match intruder {
+    :furniture => {
+      kind = dice.pick(edit rng, Kind.all.filter(kind => kind.stands_free()))
+      block = space.Block.around(spot, kind.width, kind.depth, kind.top)
+      if standing.any(other => other.overlaps(block)) { return none }
+      made.garden.fixtures.push(garden.Fixture { kind, block })
+    }
+    :tree => {
+      made.garden.tree.crown = spot.plus(0, 0, made.garden.tree.crown.z)
+      if standing.any(other => other.overlaps(made.garden.tree.block())) { return none }
+    }
+    :lost_thing => made.finds[0].arc.to = spot
+  }
+
+  made
 }
 
 // Returns each character that a name or an address may hold.

@@ -1,9 +1,14 @@
 // These tests read the gardens on the finished card, and hold them to the plan.
-import random
+import random { Rng }
 import ./family
 import ./family_file
+import ./labels
 import ./marks { Mark, area_of, copies_of, only }
-import ./samples { Sample, map_area }
+import ./overlay
+import ./plan { Plan }
+import ./samples { Intruder, Sample, map_area }
+import ./search
+import ./sight
 import ./view { project }
 
 fn gardens_in(sample: Sample) -> List<Mark> {
@@ -29,6 +34,7 @@ fn expect_true_gardens(sample: Sample) {
   (made, gardens) = (sample.made, gardens_in(sample))
   expect_nearer_things_in_front(made.garden, gardens)
   expect_no_scraps(made.garden, made.finds, gardens, sample.over_map())
+  expect_places_show(sample)
   for find in made.finds {
     expect area_of(unmoved(fixtures.draw(find.place), gardens)).distance(project(find.arc.to)) < 1.0
   }
@@ -122,7 +128,7 @@ fn is_painted(pixel: svg.Pixel, drawn: [Mark]) -> Bool {
   drawn.any(mark => mark.fill != "none" and mark.surrounds(pixel))
 }
 
-fn share_showing(drawing: [Mark], in_front: [Mark]) -> F64 {
+fn share_showing(drawing: [Mark], in_front: [Mark], edges: [Mark] = []) -> F64 {
   area = area_of(drawing)
   covers = in_front.filter(mark => mark.area.overlaps(area))
   pixels = List
@@ -132,7 +138,13 @@ fn share_showing(drawing: [Mark], in_front: [Mark]) -> F64 {
     })
     .filter(pixel => is_painted(pixel, drawing))
 
-  showing = pixels.count(pixel => map_area.distance(pixel) == 0.0 and not is_painted(pixel, covers))
+  near = edges.filter(mark => mark.area.widened(mark.stroke_width).overlaps(area))
+  showing = pixels.count(pixel => {
+    map_area.distance(pixel) == 0.0
+      and not is_painted(pixel, covers)
+      and near.all(mark => mark.distance(pixel) > 0.0)
+  })
+
   F64(showing) / F64(pixels.size)
 }
 
@@ -150,7 +162,9 @@ fn shares_of_places(finds: [Find], gardens: [Mark], over_map: [Mark]) -> List<F6
       not is_dot(mark) and mark.title != "Hailstone" and mark.title != find.loss.belonging.label
     })
 
-    share_showing(drawing, gardens[painted + drawing.size..] + printed)
+    // What's printed has a wide white edge, which hides things too.
+    edges = printed.filter(mark => mark.stroke == svg.white)
+    share_showing(drawing, gardens[painted + drawing.size..] + printed, edges)
   })
 }
 
@@ -175,4 +189,49 @@ test "so does the rain barrel that Ben's mitten is known to be in" {
   expect Set.of(sample.made.finds.map(find => (find.loss.belonging, find.place.kind)))
     == Set.of([(:sandal, :flowers), (:watch, :shed), (:mitten, :barrel)])
   expect_places_show(sample)
+}
+
+// Few seeds hide a place, so this moves things in front of each, and moves each to the frame.
+test "whatever hides a place, the map is refused if 45% or less shows, and kept if 60% does" (
+  seed: u64,
+) {
+  set_time_limit(120s)
+  made = search.plan_for(seed)
+  var rng = random.new(seed)
+  for index, find in made.finds {
+    for intruder in Intruder.all {
+      away = rng.between(20, if intruder is :tree { 400 } else { 150 })
+      spot = find.place.block.center().plus(away + rng.between(-100, 100), 2 * away)
+      if samples.intrude(edit rng, made, intruder, spot) is some(crowded) {
+        expect_fair_verdict(crowded)
+      }
+    }
+
+    if move_to_frame(edit rng, made, index) is some(moved) { expect_fair_verdict(moved) }
+  }
+}
+
+// Returns none if something already stands there.
+fn move_to_frame(edit rng: Rng, take made: Plan, index: Int) -> Plan? {
+  find = made.finds[index]
+  block = find.place.block
+  room = project(block.center()).x - view.corner.x
+  by = (room / 0.4).to_int_clamped(0, 5000) + rng.between(-40, 40)
+  moved = space.Block { ..block, left: block.left - by, right: block.right - by }
+  standing = made.garden.fixtures.map(fixture => fixture.block) + [made.garden.tree.block()]
+  if standing.any(other => other.overlaps(moved)) { return none }
+
+  position = made.garden.fixtures.find(find.place) else panic("a place is in its garden")
+  made.garden.fixtures[position].block = moved
+  made.finds[index].place.block = moved
+  made
+}
+
+fn expect_fair_verdict(made: Plan) {
+  if not sight.can_follow_arcs(made) or labels.place(made) is none { return }
+
+  gardens = marks.read_parts([draw(made.garden, made.finds)])
+  shares = shares_of_places(made.finds, gardens, marks.read_parts([overlay.draw(made)]))
+  least = shares.min() else 1.0
+  if search.is_readable(made) { expect least > 0.45 } else { expect least < 0.6 }
 }
