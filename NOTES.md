@@ -44,6 +44,8 @@ None.
 - The streaks behind a striking stone lean, shorten or are left off, to keep clear of the arcs.
 - The young tree is drawn at the map's scale, with its year, in an inset near today's tree. A line
   joins the two, unless it would have to cross an arc, a lost thing, a label or an exit.
+- A seed doesn't lose its card for the sake of a place that shows 60% or more. Between 45% and 60%,
+  it may. The line from the young tree's inset counts as hiding a place, as the inset does.
 - A shed, greenhouse or ornament that holds no lost thing shows about half of itself or more, or is
   left out.
 - Words are text, which can be searched and copied.

@@ -22,6 +22,10 @@ program starts, so save with `-o`.
 The words are text, which you can search and copy. They fit in Helvetica, Arial, Liberation Sans and
 DejaVu Sans. Those four are the limit: on a machine with none of them, words may overlap.
 
+A place that holds a lost thing shows over 45% of its drawing on the map, unless it's a gutter. A
+part is hidden if it's outside the frame, or behind anything in the gardens, a label, the young
+tree's inset or another lost thing. The place's own lost thing, the dots and the hail don't count.
+
 ## Your own family
 With `--family FILE`, the names, years and belongings are yours. The seed still picks the garden,
 the seats and the parent.
@@ -62,11 +66,11 @@ Any other file is refused with one fault, such as `line 6: Ben can only have los
 
 ## How it works
 A seed imagines a family (`family`), or `family_file` reads one. `search` then tries gardens
-(`garden`) until it has one where the bounces work (`flight`, `plan`), can be told apart (`sight`)
-and leave room for `labels`. If a family remembers where things are, `fitting` puts that furniture
-where a bounce can reach it. `card` lays out the result, with words sized by `lettering`, and the
-other modules in src/ draw its parts. The hail (`weather`) fits in around the arcs, and furniture
-that would barely show is left out of the picture (`scraps`).
+(`garden`) until it has one where the bounces work (`flight`, `plan`), can be told apart (`sight`),
+leave room for `labels` and end in places that show (`landings`). If a family remembers where things
+are, `fitting` puts that furniture where a bounce can reach it. `card` lays out the result, with
+words sized by `lettering`, and the other modules in src/ draw its parts. The hail (`weather`) fits
+in around the arcs, and furniture that would barely show is left out of the picture (`scraps`).
 
 ## What you can rely on
 The program first plans a card: the family, the garden, the flights and the room for each label.
@@ -110,9 +114,11 @@ arc is a ball. The stone is checked against it at every 16th step, to within a c
 - No two arcs cross on paper. Two from one hollow may weave as they set out, but never once they've
   been more than a pixel apart.
 - No dot touches another child's hollow, counting both white edges.
+- Each place that holds a lost thing shows enough of itself. This goes by simple shapes that stand
+  for the drawings, and asks for 53% to allow for that.
 - Nothing stands in front of a lost thing, no label covers one, and each exit can be seen.
 
-It's proved that the first two of these checks are never skipped.
+It's proved that the first three of these checks are never skipped.
 
 The tests also fly each stone again by Newton's laws.
 
@@ -130,6 +136,8 @@ arcs between versions, and the picture. For that, the tests read the finished SV
   today's tree.
 - A shed, greenhouse or ornament that holds no lost thing shows over 45% of itself, or is left out.
   None is left out that would show 60%.
+- A place that holds a lost thing shows over 45% of itself, even after furniture, the tree or a lost
+  thing is moved near it, or it's moved to the frame. No map is refused for places that show 60%.
 - The gardens, the seating plan and the panels show what the plan says. This is tried on 12 seeds.
 - An exit shows on any map that's accepted, even after furniture, the tree or a lost thing is moved
   near it.

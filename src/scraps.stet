@@ -1,19 +1,29 @@
 // Finds the furniture that the frame, or what's in front of it, would cut down to a scrap.
-import ./garden { Fixture, Garden }
-import ./labels
-import ./plan { Find }
+part landings
+
+import ./family { Belonging }
+import ./garden { Fixture, Garden, Tree }
+import ./labels { Labels, Line, Patch }
+import ./plan { Find, Plan }
 import ./space { Block, Point, at }
 import ./svg { Pixel }
 import ./view { project }
 
-// Some of the paper that a drawing takes up: the outline of a block that's raised this far off the
-// ground, or a disc with this radius.
-type Cover = box(Block, Int) | disc(Pixel, F64)
+// Some of the paper that a drawing takes up.
+type Cover =
+  | box(Block, Int)     // the outline of a block that's raised this far off the ground
+  | disc(Pixel, F64)    // with this radius
+  | puddle(Point, Int)  // a circle on the ground, with this radius
+  | sign(Patch)
+  | pointer(Line)
 
 fn Cover.is_over(self, spot: Point) -> Bool {
   match self {
     :box(block, raised) => view.lines_up(block, spot.plus(0, 0, -raised))
     :disc(center, radius) => project(spot).distance(center) < radius
+    :puddle(center, radius) => spot.distance(center) < radius
+    :sign(patch) => patch.nearest_to(project(spot)) == project(spot)
+    :pointer(line) => project(spot).distance_to_line(line.from, line.to) < 2.25
   }
 }
 
@@ -48,18 +58,20 @@ fn shape_of(fixture: Fixture) -> List<Cover> {
   )
 }
 
-// Whether half of the fixture or more is in the frame, and under none of the covers. Shapes are
-// only rough, so this asks for a little over half.
-fn shows_half(fixture: Fixture, covers: [Cover]) -> Bool {
-  // Each spot on the ground stands for a pixel, and this grid takes in all that the fixture hides.
-  Block { left, right, far, near, top } = fixture.block
-  shape = shape_of(fixture)
+fn tree_shape(tree: Tree) -> List<Cover> {
+  [:disc(project(tree.crown), 0.96 * F64(tree.radius) * view.scale), :box(tree.trunk(), 0)]
+}
+
+// Returns how much of the shape in this block is in the frame, and under none of the covers.
+fn percent_showing(block: Block, shape: [Cover], covers: [Cover], rows: Size) -> Int {
+  // Each spot on the ground stands for a pixel, and this grid takes in all that the block hides.
+  Block { left, right, far, near, top } = block
   spots = List
     .filled_by(
-      2500,
+      rows * rows,
       step => at(
-        right - (right - left + top) * (step % 50) / 49,
-        near - (near - far + 2 * top) * (step / 50) / 49,
+        right - (right - left + top) * (step % rows) / (rows - 1),
+        near - (near - far + 2 * top) * (step / rows) / (rows - 1),
       ),
     )
     .filter(spot => shape.any(part => part.is_over(spot)))
@@ -67,7 +79,12 @@ fn shows_half(fixture: Fixture, covers: [Cover]) -> Bool {
   showing = spots.count(
     spot => view.is_in_frame(project(spot), 0.0) and not covers.any(cover => cover.is_over(spot))
   )
-  100 * showing >= 51 * spots.size
+  100 * showing / spots.size
+}
+
+// Shapes are only rough, so this asks for a little over half.
+fn shows_half(fixture: Fixture, covers: [Cover]) -> Bool {
+  percent_showing(fixture.block, shape_of(fixture), covers, rows: 50) >= 51
 }
 
 // These are only left out of the picture. The arcs and labels still keep clear of them, so that a
@@ -79,8 +96,7 @@ pub fn among(yard: Garden, finds: [Find]) -> List<Fixture> {
   // The nearest come first, since a scrap that's left out hides nothing.
   for index in yard.back_to_front().reversed() {
     fixture = yard.fixtures.get(index) else {
-      crown = Cover.disc(project(yard.tree.crown), 0.96 * F64(yard.tree.radius) * view.scale)
-      covers += [crown, :box(yard.tree.trunk(), 0)]
+      covers += tree_shape(yard.tree)
       continue
     }
 

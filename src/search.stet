@@ -8,6 +8,7 @@ import ./flight { Arc }
 import ./garden { Fixture, Garden }
 import ./labels
 import ./plan { Find, Hollow, Plan, Seat }
+import ./scraps
 import ./sight { Track }
 import ./space { Point, at }
 import ./view
@@ -34,7 +35,9 @@ pub fn plan_for(seed: u64, ours: Family? = none) -> Plan {
   claim if succeeds { plan.finds_are_the_losses(result) }
   claim if succeeds { plan.places_are_kept(result) }
   claim if succeeds { sight.can_follow_arcs(result) }
-  claim if succeeds { labels.place(result) is not none }
+  claim if succeeds {
+    labels.place(result) is some(placed) and scraps.shows_places(result, placed)
+  }
 
   var rng = random.new(seed)
   owners = ours else family.imagine(edit rng)
@@ -49,7 +52,9 @@ pub fn plan_for(seed: u64, ours: Family? = none) -> Plan {
 // A new rule belongs here, and not among the tries for a hollow. Refusing a try changes every later
 // roll of the dice, and so gives other arcs to seeds whose cards were fine.
 pub fn is_readable(made: Plan) -> Bool {
-  sight.can_follow_arcs(made) and labels.place(made) is not none
+  sight.can_follow_arcs(made)
+    and labels.place(made) is some(placed)
+    and scraps.shows_places(made, placed)
 }
 
 // One child's hollow, and where things go from it.
