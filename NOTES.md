@@ -1,7 +1,10 @@
 # Notes
 
 ## Open questions
-None.
+- Is 44% "about half", for furniture that holds nothing? Of 80,000 generated gardens, one drew such
+  tulips, where the test asks for over 45% (seed 54610 of "furniture shows about half of itself").
+  Measuring it as closely as a landing place would mend that, but would leave other furniture out of
+  cards that have to stay byte for byte as they are. So it's left as it is.
 
 ## Rules that must always hold
 1. Every arc is a bounce that I can believe: it starts in its child's hollow, leaves the way that
