@@ -135,7 +135,7 @@ arcs between versions, and the picture. For that, the tests read the finished SV
 - The young tree is as tall as the plan says, at the map's scale, in an inset that's clear of
   today's tree.
 - A shed, greenhouse or ornament that holds no lost thing shows over 45% of itself, or is left out.
-  None is left out that would show 60%. NOTES.md has a rare garden that just misses the 45%.
+  None is left out that would show 60%. One garden in 80,000 just misses the 45%.
 - A place that holds a lost thing shows over 45% of itself, even after furniture, the tree or a lost
   thing is moved near it, or it's moved to the frame. No map is refused for places that show 60%.
 - The gardens, the seating plan and the panels show what the plan says. This is tried on 12 seeds.

@@ -6,7 +6,7 @@ part of scraps
 // midway, since the shapes can be out by a few points either way.
 const least_percent = 53
 
-// Rule 15 in NOTES.md. A gutter runs the length of a house, and is let off.
+// Rule 14 in NOTES.md. A gutter runs the length of a house, and is let off.
 pub fn shows_places(made: Plan, placed: Labels) -> Bool {
   yard = made.garden
   left_out = among(yard, made.finds)

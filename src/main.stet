@@ -21,7 +21,7 @@ Options is cli.Cli {
 // A seed that we choose is short, so that it's easy to copy from the foot of the card.
 const fresh_seeds = 1_000_000
 
-// Rule 14 in NOTES.md. Nothing is saved until the disk has said that the place isn't a file that
+// Rule 13 in NOTES.md. Nothing is saved until the disk has said that the place isn't a file that
 // was read, and there's no other way to change a file.
 claim before io.save_or_print(out, _) {
   every io.read(input, _) returned _ {

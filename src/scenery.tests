@@ -87,7 +87,8 @@ test "there's no sliver of birdbath at the frame, and no corner of tulips behind
   expect copies_of([fixtures.draw(scrap)], gardens_in(sample)).is_empty()
 }
 
-// This takes gardens as they come, without waiting for one that has good arcs.
+// This takes gardens as they come, without waiting for one that has good arcs. Seed 54610 is a
+// known miss: its tulips show 44%, which the owner has ruled is about half.
 test "furniture shows about half of itself or more, and only what wouldn't is left out" (
   seed: u64,
 ) {
