@@ -153,8 +153,8 @@ arcs between versions, and the picture. For that, the tests read the finished SV
   the widest letters and beside the longest number. It changes nothing else on the card.
 
 test/places.sh gives the slowest mixes of places ten seconds each. slow/mixes.py does that for all
-6,936 mixes, on one seed each, and isn't part of the gate. test/imagined.sh holds 40 imagined cards
-to their exact bytes, and test/undedicated.sh does that for 20 of a family with no dedication.
+6,936 mixes, on one seed each, and isn't part of the gate. test/bytes.sh holds 61 cards to their
+exact bytes.
 
 Whether a sandal looks like a sandal, or hail like hail, was only checked by eye. That a dedication
 on two lines can be searched and copied whole was only checked by hand, in Chromium.

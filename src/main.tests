@@ -37,8 +37,10 @@ test "with no seed, the card names the one that draws it again" with scenarios {
 test "a seed that isn't a whole number in range is refused" with scenarios {
   with_tool(() => {
     for seed in ["hail", "-1", "1.5", "18446744073709551616"] {
-      refusal = run_command(seed)
-      expect refusal.exit_code == 2 and refusal.stdout == ""
+      for options in ["", " -o card.svg"] {
+        refusal = run_command("{seed}{options}")
+        expect refusal.exit_code == 2 and refusal.stdout == "" and read_file("card.svg") is none
+      }
     }
   })
 }
@@ -50,6 +52,8 @@ test "a card that can't be saved is reported" with scenarios {
       exit_code: 1,
       stderr: "landed: \"attic/card.svg\": no such file or folder\n",
     }
+
+    expect read_file("attic/card.svg") is none
   })
 }
 
@@ -155,6 +159,15 @@ test "the widest words are whole, on the largest seed" with scenarios {
   ])
 }
 
+test "twins whose names differ only in a capital are listed in the file's order" with scenarios {
+  set_time_limit(120s)
+  file = "\u{feff}address: 9  Swift Crescent\nchild: sam, 1992, 2008\nchild: Sam, 1992, 2013\n"
+    + "lost: Sam, glasses, 1995, hedge\nlost: sam, cap, 2008, birdbath\n"
+    + "lost: Sam, medal, 2003, doghouse\nlost: sam, sock, 2000, tree\n"
+  words = expect_card_says(12, file, ["9  Swift Crescent|Trampoline in service 1995–2008"])
+  expect words.filter(word => word.lower_ascii() == "sam") == ["sam", "Sam"]
+}
+
 test "a file with a fault is refused, and nothing is printed or saved" with scenarios {
   (lost, fault) = each(
     (
@@ -192,6 +205,53 @@ test "a file that can't be read is reported" with scenarios {
     expect run_command("7 --family family.txt -o ours.svg")
       == CommandResult { exit_code: 1, stderr: "landed: \"family.txt\": no such file or folder\n" }
     expect read_file("ours.svg") is none
+  })
+}
+
+test "a family file that's missing leaves an old card as it was" with scenarios {
+  with_tool(() => {
+    write_file("card.svg", "an old card\n")
+    refusal = run_command("7 --family missing.txt -o card.svg")
+    expect refusal.exit_code == 1
+      and refusal.stdout == ""
+      and refusal.stderr.contains("missing.txt")
+    expect read_file("card.svg") == "an old card\n"
+  })
+}
+
+const five_children = """
+  address: 9 Swift Crescent
+  child: Ada, 1990, 2012
+  child: Ben, 1991, 2012
+  child: Cleo, 1992, 2012
+  child: Dev, 1993, 2012
+  child: Edie, 1994, 2012
+  lost: Ada, cap, 2000, tree
+  lost: Ada, sock, 2000
+  lost: Ben, medal, 2000
+  lost: Cleo, watch, 2000
+  lost: Dev, mitten, 2000
+
+  """
+
+const nothing_over_tree = """
+  address: 9 Swift Crescent
+  child: Ada, 1988, 2007
+  lost: Ada, sandal, 1995, pond
+
+  """
+
+test "a faulty file is left as it was, and saving over it is the first fault" with scenarios {
+  (file, out, fault) = each(
+    (five_children, "card.svg", "line 6"),
+    (nothing_over_tree, "card.svg", "tree"),
+    (nothing_over_tree, "family.txt", "family file"),
+  )
+  with_tool(() => {
+    write_file("family.txt", file)
+    refusal = run_command("7 --family family.txt -o {out}")
+    expect refusal.exit_code == 1 and refusal.stdout == "" and refusal.stderr.contains(fault)
+    expect read_file("family.txt") == file and read_file("card.svg") is none
   })
 }
 

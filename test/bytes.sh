@@ -1,0 +1,30 @@
+#!/bin/sh
+# Holds some cards to their exact bytes. A change that's meant to touch up the drawing needs new
+# checksums here, but not in kept.sh.
+set -eu
+
+# The arguments are the checksum of the file `cards`, and whose cards they are.
+expect_bytes() {
+  [ "$(cksum < cards | cut -d ' ' -f 1)" = "$1" ] || { echo "other bytes for $2"; exit 1; }
+}
+
+for seed in 0 7 42 124 254 863 4963 5052 6803 18446744073709551615 $(seq 100 129); do
+  "$PROGRAM" "$seed"
+done > cards
+expect_bytes 3827756493 'imagined families'
+
+printf '%s\n' 'address: 14 Larch Avenue' 'child: Ada, 1988, 2007' 'child: José, 1991, 2009' \
+  'lost: Ada, sandal, 1995, pond' 'lost: José, retainer, 2003' 'lost: José, toy car, 1998, tree' \
+  > family.txt
+for seed in 18446744073709551615 $(seq 0 18); do
+  "$PROGRAM" "$seed" --family family.txt
+done > cards
+expect_bytes 3566227735 'Ada and José'
+
+printf '\357\273\277' > family.txt  # a byte-order mark
+printf '%s\n' 'address: 9  Swift Crescent' 'child: sam, 1992, 2008' 'child: Sam, 1992, 2013' \
+  'lost: Sam, glasses, 1995, hedge' 'lost: sam, cap, 2008, birdbath' \
+  'lost: Sam, medal, 2003, doghouse' 'lost: sam, sock, 2000, tree' >> family.txt
+"$PROGRAM" 12 --family family.txt --out cards
+expect_bytes 4103720604 'the twins'
+[ "$(wc -c < cards)" -eq 130201 ]
