@@ -7,8 +7,8 @@ import ./family { Family, Loss }
 import ./flight { Arc }
 import ./garden { Fixture, Garden }
 import ./labels
+import ./landings
 import ./plan { Find, Hollow, Plan, Seat }
-import ./scraps
 import ./sight { Track }
 import ./space { Point, at }
 import ./view
@@ -36,7 +36,7 @@ pub fn plan_for(seed: u64, ours: Family? = none) -> Plan {
   claim if succeeds { plan.places_are_kept(result) }
   claim if succeeds { sight.can_follow_arcs(result) }
   claim if succeeds {
-    labels.place(result) is some(placed) and scraps.shows_places(result, placed)
+    labels.place(result) is some(placed) and landings.shows_places(result, placed)
   }
 
   var rng = random.new(seed)
@@ -54,7 +54,7 @@ pub fn plan_for(seed: u64, ours: Family? = none) -> Plan {
 pub fn is_readable(made: Plan) -> Bool {
   sight.can_follow_arcs(made)
     and labels.place(made) is some(placed)
-    and scraps.shows_places(made, placed)
+    and landings.shows_places(made, placed)
 }
 
 // One child's hollow, and where things go from it.
