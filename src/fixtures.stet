@@ -19,6 +19,27 @@ pub const mat = "#39434f"
 pub const lamplight = "#ffdf70"
 pub const padding = "#8fb8d8"
 
+// The drawings share these sizes with the shapes that stand for them in shapes.stet, so changing
+// one can give a seed other furniture or other arcs. They're in centimeters.
+pub const shed_eaves = 195
+pub const greenhouse_eaves = 160
+pub const doghouse_eaves = 72
+pub const hedge_inset = 18  // The leaves bulge out from a block that's this much smaller.
+pub const barrel_radius = 42
+pub const birdbath_foot_radius = 30
+pub const birdbath_stem_radius = 11
+pub const birdbath_bowl_radius = 50
+
+// A pond is two round pools. The radius takes in the stone rim.
+pub data Pool { center: Point, radius: Int }
+
+pub fn pools(block: Block) -> (Pool, Pool) {
+  (
+    Pool { center: block.center().plus(-30, 0), radius: 105 },
+    Pool { center: block.center().plus(60, 20), radius: 75 },
+  )
+}
+
 pub fn draw(fixture: Fixture) -> Html {
   block = fixture.block
   match fixture.kind {
@@ -117,8 +138,7 @@ fn fence(block: Block) -> Html {
 }
 
 fn hedge(block: Block) -> Html {
-  // The leaves bulge out from this smaller block.
-  Block { left, right, far, near, top } = block.widened(-18)
+  Block { left, right, far, near, top } = block.widened(-hedge_inset)
   (far_left, far_right) = (at(left, far, top), at(right, far, top))
   (near_left, near_right) = (at(left, near, top), at(right, near, top))
   outline =
@@ -162,7 +182,7 @@ pub fn shed_paint(look: Size) -> Colors { shed_colors[look % 3] }
 fn shed(block: Block, look: Size) -> Html {
   foot = at(block.left, block.near)
   Html.join([
-    solids.eaves_on(block, 195, shed_paint(look)),
+    solids.eaves_on(block, shed_eaves, shed_paint(look)),
     wall(foot.plus(30, 0), foot.plus(110, 0), 175, outlined(shed_paint(look).side)),
     wire(
       [foot.plus(38, 0, 150), foot.plus(102, 0, 150), foot.plus(38, 0, 25), foot.plus(102, 0, 25)],
@@ -173,7 +193,7 @@ fn shed(block: Block, look: Size) -> Html {
 }
 
 fn greenhouse(block: Block) -> Html {
-  (eaves, middle) = (160, block.center().x)
+  (eaves, middle) = (greenhouse_eaves, block.center().x)
   var parts: List<Html> = [
     solids.gable_on(block, eaves, Colors { front: glass, side: "#bcdde0", roof: "#eef8f9" }),
     wall(at(middle - 35, block.near), at(middle + 35, block.near), eaves, pen(ink, 1.0)),
@@ -187,16 +207,16 @@ fn greenhouse(block: Block) -> Html {
 }
 
 fn pond(block: Block) -> Html {
-  (large, small) = (block.center().plus(-30, 0), block.center().plus(60, 20))
+  (large, small) = pools(block)
   Html.join([
-    disc(large, 105, outlined(stone, 3.0)),
-    disc(small, 75, outlined(stone, 3.0)),
-    disc(large, 105, flat(stone)),
-    disc(small, 75, flat(stone)),
-    disc(large, 90, flat(water)),
-    disc(small, 60, flat(water)),
-    disc(large.plus(-40, 25), 20, outlined(leaf, 1.0)),
-    disc(small.plus(20, 5), 15, outlined(leaf, 1.0)),
+    disc(large.center, large.radius, outlined(stone, 3.0)),
+    disc(small.center, small.radius, outlined(stone, 3.0)),
+    disc(large.center, large.radius, flat(stone)),
+    disc(small.center, small.radius, flat(stone)),
+    disc(large.center, large.radius - 15, flat(water)),
+    disc(small.center, small.radius - 15, flat(water)),
+    disc(large.center.plus(-40, 25), 20, outlined(leaf, 1.0)),
+    disc(small.center.plus(20, 5), 15, outlined(leaf, 1.0)),
   ])
 }
 
@@ -226,19 +246,19 @@ pub fn tulip(foot: Pixel) -> Html {
 
 fn birdbath(block: Block) -> Html {
   Html.join([
-    disc(block.center(), 30, outlined(stone)),
-    drum(block.center(), 11, block.top, outlined(stone)),
+    disc(block.center(), birdbath_foot_radius, outlined(stone)),
+    drum(block.center(), birdbath_stem_radius, block.top, outlined(stone)),
     disc(block.center(block.top - 10), 44, outlined(stone)),
-    disc(block.center(block.top), 50, outlined(stone)),
+    disc(block.center(block.top), birdbath_bowl_radius, outlined(stone)),
     disc(block.center(block.top), 38, outlined(water, 1.0)),
   ])
 }
 
 fn barrel(block: Block) -> Html {
   Html.join([
-    drum(block.center(), 42, block.top, outlined(bark)),
-    drum(block.center(28), 42, 50, pen(ink, 1.0)),
-    disc(block.center(block.top), 42, outlined(water)),
+    drum(block.center(), barrel_radius, block.top, outlined(bark)),
+    drum(block.center(28), barrel_radius, 50, pen(ink, 1.0)),
+    disc(block.center(block.top), barrel_radius, outlined(water)),
   ])
 }
 
@@ -248,7 +268,7 @@ fn doghouse(block: Block) -> Html {
   foot = at(block.center().x, block.near)
   door = [(-24, 0), (-24, 45), (-14, 62), (0, 67), (14, 62), (24, 45), (24, 0)]
   Html.join([
-    solids.gable_on(block, 72, doghouse_colors),
+    solids.gable_on(block, doghouse_eaves, doghouse_colors),
     face(door.map(((x, z)) => foot.plus(x, 0, z)), outlined(mat)),
   ])
 }

@@ -146,7 +146,7 @@ fn perch(edit rng: Rng, place: Fixture) -> Point {
   block = place.block
   middle = block.center(block.top)
   if place.kind is not :gutter | :hedge { return middle }
-  if block.right - block.left > block.near - block.far {
+  if block.width() > block.depth() {
     Point { ..middle, x: rng.between(block.left + 60, block.right - 60) }
   } else {
     Point { ..middle, y: rng.between(block.far + 60, block.near - 60) }

@@ -1,5 +1,6 @@
 // Simple shapes that stand for the drawings on the map, to tell what hides what.
 import ./family { Belonging }
+import ./fixtures
 import ./garden { Fixture, Tree }
 import ./labels { Labels, Line, Patch }
 import ./plan { Find }
@@ -33,64 +34,134 @@ pub table Precision | rows: Size {
   close             | 100
 }
 
+// Each shape follows the drawing of the same name in fixtures.stet. A fixture's own block is too
+// generous for what's round, low or under a pitched roof.
 pub fn of_fixture(fixture: Fixture, precision: Precision) -> List<Cover> {
-  match precision {
-    :rough => shape_of(fixture)
-    :close => closer_shape_of(fixture)
-  }
-}
-
-// A fixture's own block is too generous for what's round, low or under a pitched roof.
-fn shape_of(fixture: Fixture) -> List<Cover> {
-  // Each part has a width, a depth, a bottom and a top, and they all share the fixture's middle.
-  parts: List<(Int, Int, Int, Int)> = match fixture.kind {
-    :shed => [(250, 200, 0, 200), (250, 134, 0, 222), (250, 66, 0, 241)]
-    :greenhouse => [(200, 260, 0, 168), (134, 260, 0, 195), (66, 260, 0, 220)]
-    :doghouse => [(110, 130, 0, 75), (40, 130, 0, 106)]
-    :trampoline => [(410, 170, 0, 85), (310, 310, 0, 85), (170, 410, 0, 85)]
-    :pond => [(260, 80, 0, 1), (190, 150, 0, 1), (90, 200, 0, 1)]
-    :cabbages => [(260, 170, 0, 4)]
-    :flowers => [(240, 110, 0, 6)]
-    :birdbath => [
-      (53, 53, 0, 1),
-      (16, 16, 0, 90),
-      (94, 40, 84, 90),
-      (74, 74, 84, 90),
-      (40, 94, 84, 90),
-    ]
-    :barrel => [(80, 44, 0, 110), (44, 80, 0, 110)]
-    :hedge => return [:box(fixture.block.widened(-12), 0)]
-    :house | :gutter | :fence => return [:box(fixture.block, 0)]
-  }
-
-  parts.map(
-    ((width, depth, bottom, top)) => Cover.box(
-      Block.around(fixture.block.center(), width, depth, top - bottom),
-      bottom,
-    )
-  )
-}
-
-fn closer_shape_of(fixture: Fixture) -> List<Cover> {
   block = fixture.block
   match fixture.kind {
-    :hedge => [:box(Block { ..block.widened(-12), top: block.top + 10 }, -5)]
-    :pond => [:puddle(block.center().plus(-30, 0), 107), :puddle(block.center().plus(60, 20), 77)]
-    :shed => pitched(block, eaves: 198, narrowing: (0, 20))
-    :greenhouse => pitched(block, eaves: 163, narrowing: (20, 0))
-    :doghouse => pitched(block, eaves: 74, narrowing: (11, 0))
-    else => shape_of(fixture)
+    :house | :gutter | :fence => [:box(block, 0)]
+    :hedge => hedge(block, precision)
+    :trampoline => trampoline(block)
+    :shed => shed(block, precision)
+    :greenhouse => greenhouse(block, precision)
+    :doghouse => doghouse(block, precision)
+    :pond => pond(block, precision)
+    :cabbages => bed(block, height: 4)
+    :flowers => bed(block, height: 6)
+    :birdbath => birdbath(block)
+    :barrel => barrel(block)
   }
 }
 
-// A building whose roof rises in ten steps, each this much less wide and less deep than the last.
-fn pitched(block: Block, eaves: Int, narrowing: (Int, Int)) -> List<Cover> {
-  List.filled_by(10, step => {
-    width = block.right - block.left - narrowing.0 * step
-    depth = block.near - block.far - narrowing.1 * step
-    top = eaves + (block.top - eaves) * step / 10
-    Cover.box(Block.around(block.center(), width, depth, top), 0)
+// A box over the middle of a block.
+fn slab(block: Block, width: Int, depth: Int, top: Int, bottom: Int = 0) -> Cover {
+  :box(Block.around(block.center(), width, depth, top - bottom), bottom)
+}
+
+// Two boxes at right angles, which stand for something round.
+fn cross(block: Block, length: Int, breadth: Int, top: Int, bottom: Int = 0) -> List<Cover> {
+  [slab(block, length, breadth, top, bottom), slab(block, breadth, length, top, bottom)]
+}
+
+fn hedge(block: Block, precision: Precision) -> List<Cover> {
+  leaves = block.widened(6 - fixtures.hedge_inset)
+  match precision {
+    :rough => [:box(leaves, 0)]
+    :close => [:box(Block { ..leaves, top: leaves.top + 10 }, -5)]  // They bulge up and down too.
+  }
+}
+
+// The square in the middle fills out the cross, which makes a rounder shape.
+fn trampoline(block: Block) -> List<Cover> {
+  cross(block, length: block.width() - 20, breadth: 170, top: block.top)
+    + [slab(block, width: 310, depth: 310, top: block.top)]
+}
+
+// A pitched roof is taken as steps. Each is this many percent as broad as the building.
+data Step { percent: Int, top: Int }
+
+fn ten_steps(eaves: Int, ridge: Int) -> List<Step> {
+  List.filled_by(10, step => Step {
+    percent: 100 - 10 * step,
+    top: eaves + (ridge - eaves) * step / 10,
   })
+}
+
+// These two go with the functions of the same names in solids.stet.
+fn eaves_on(block: Block, steps: [Step]) -> List<Cover> {
+  steps.map(step => slab(block, block.width(), block.depth() * step.percent / 100, step.top))
+}
+
+fn gable_on(block: Block, steps: [Step]) -> List<Cover> {
+  steps.map(step => slab(block, block.width() * step.percent / 100, block.depth(), step.top))
+}
+
+fn shed(block: Block, precision: Precision) -> List<Cover> {
+  eaves = fixtures.shed_eaves
+  steps: List<Step> = match precision {
+    :rough => [
+      Step { percent: 100, top: eaves + 5 },
+      Step { percent: 67, top: eaves + 27 },
+      Step { percent: 33, top: eaves + 46 },
+    ]
+    :close => ten_steps(eaves + 3, block.top)
+  }
+
+  eaves_on(block, steps)
+}
+
+fn greenhouse(block: Block, precision: Precision) -> List<Cover> {
+  eaves = fixtures.greenhouse_eaves
+  steps: List<Step> = match precision {
+    :rough => [
+      Step { percent: 100, top: eaves + 8 },
+      Step { percent: 67, top: eaves + 35 },
+      Step { percent: 33, top: eaves + 60 },
+    ]
+    :close => ten_steps(eaves + 3, block.top)
+  }
+
+  gable_on(block, steps)
+}
+
+fn doghouse(block: Block, precision: Precision) -> List<Cover> {
+  eaves = fixtures.doghouse_eaves
+  steps: List<Step> = match precision {
+    :rough => [Step { percent: 100, top: eaves + 3 }, Step { percent: 37, top: eaves + 34 }]
+    :close => ten_steps(eaves + 2, block.top)
+  }
+
+  gable_on(block, steps)
+}
+
+// The rough shape takes both pools as one oval, and the close one counts their outlines.
+fn pond(block: Block, precision: Precision) -> List<Cover> {
+  (large, small) = fixtures.pools(block)
+  match precision {
+    :rough => [
+      slab(block, width: block.width() - 10, depth: 80, top: 1),
+      slab(block, width: 190, depth: 150, top: 1),
+      slab(block, width: 90, depth: block.depth() - 10, top: 1),
+    ]
+    :close => [large, small].map(pool => Cover.puddle(pool.center, pool.radius + 2))
+  }
+}
+
+// The plants hide little more than their soil does.
+fn bed(block: Block, height: Int) -> List<Cover> { [:box(Block { ..block, top: height }, 0)] }
+
+// A lone square stands for a disc that's a little wider than it.
+fn birdbath(block: Block) -> List<Cover> {
+  foot = 2 * fixtures.birdbath_foot_radius - 7
+  stem = 2 * fixtures.birdbath_stem_radius - 6
+  (bowl, top, bottom) = (2 * fixtures.birdbath_bowl_radius, block.top, block.top - 6)
+  [slab(block, foot, foot, top: 1), slab(block, stem, stem, top)]
+    + cross(block, length: bowl - 6, breadth: 40, top: top, bottom: bottom)
+    + [slab(block, bowl - 26, bowl - 26, top, bottom)]
+}
+
+fn barrel(block: Block) -> List<Cover> {
+  cross(block, length: 2 * fixtures.barrel_radius - 4, breadth: 44, top: block.top)
 }
 
 pub fn of_tree(tree: Tree) -> List<Cover> {

@@ -60,6 +60,10 @@ pub fn Block.around(center: Point, width: Int, depth: Int, top: Int) -> Block {
 
 pub fn Block.center(self, z: Int = 0) -> Point { at((@left + @right) / 2, (@far + @near) / 2, z) }
 
+pub fn Block.width(self) -> Int { @right - @left }
+
+pub fn Block.depth(self) -> Int { @near - @far }
+
 pub fn Block.widened(self, by: Int) -> Block {
   Block { left: @left - by, right: @right + by, far: @far - by, near: @near + by, top: @top }
 }
