@@ -88,10 +88,20 @@ pub data Garden {
   exits: List<Exit>,
 }
 
-// Returns the positions of the fixtures in the order that they're painted. The position after the
-// last fixture's is the tree's.
-pub fn Garden.back_to_front(self) -> List<Int> {
-  view.back_to_front(@fixtures.map(fixture => fixture.block) + [@tree.block()])
+// Something that stands in a garden.
+pub type Feature = fixture(Fixture) | tree(Tree)
+
+fn Feature.block(self) -> Block {
+  match self {
+    :fixture(fixture) => fixture.block
+    :tree(tree) => tree.block()
+  }
+}
+
+// Returns the fixtures and the tree, in the order that they're painted.
+pub fn Garden.back_to_front(self) -> List<Feature> {
+  features = @fixtures.map(fixture => Feature.fixture(fixture)) + [Feature.tree(@tree)]
+  view.back_to_front(features.map(feature => feature.block())).map(index => features[index])
 }
 
 pub fn imagine(edit rng: Rng, family: Family) -> Garden {

@@ -12,12 +12,12 @@ import ./showing
 const least_percent = 53
 
 pub fn shows_places(made: Plan, placed: Labels) -> Bool {
-  left_out = scraps.among(made.garden, made.finds)
-  hidden = showing.hidden_in(made.garden, :close, shapes.of_labels(placed), (fixture, in_front) => {
-    left_out.has(fixture) or is_hidden_place(fixture, made.finds, in_front)
+  painted = scraps.leave_out(made.garden, made.finds)
+  seen = showing.without_hidden(painted, :close, shapes.of_labels(placed), (fixture, in_front) => {
+    is_hidden_place(fixture, made.finds, in_front)
   })
 
-  hidden == left_out
+  seen == painted
 }
 
 // A gutter runs the length of a house, and is let off.

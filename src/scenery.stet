@@ -1,7 +1,7 @@
 // Draws the three gardens, from the sky forward.
 import markup
 import ./fixtures
-import ./garden { Exit, Garden, yard_depth, yard_width }
+import ./garden { Exit, Feature, Garden, yard_depth, yard_width }
 import ./plan { Find }
 import ./scraps
 import ./solids { face, level }
@@ -12,16 +12,15 @@ import ./view
 pub const exit_green = "#0c8a4a"
 
 pub fn draw(yard: Garden, finds: [Find]) -> Html {
-  left_out = scraps.among(yard, finds)
-  var parts = ground() + yard.exits.map(floor_arrow)
-  for index in yard.back_to_front() {
-    match yard.fixtures.get(index) {
-      some(fixture) => if not left_out.has(fixture) { parts.push(fixtures.draw(fixture)) }
-      none => parts.push(fixtures.tree(yard.tree))
-    }
-  }
-
+  parts = ground() + yard.exits.map(floor_arrow) + scraps.leave_out(yard, finds).map(draw_feature)
   svg.window(view.corner, view.width, view.height, parts)
+}
+
+fn draw_feature(feature: Feature) -> Html {
+  match feature {
+    :fixture(fixture) => fixtures.draw(fixture)
+    :tree(tree) => fixtures.tree(tree)
+  }
 }
 
 fn ground() -> List<Html> {

@@ -102,14 +102,17 @@ test "furniture shows about half of itself or more, and only what wouldn't is le
 }
 
 fn expect_no_scraps(yard: Garden, finds: [Find], gardens: [Mark], over_map: [Mark]) {
-  drawings = yard.fixtures.map(fixtures.draw) + [fixtures.tree(yard.tree)]
-
   // The dots of an arc are too small to hide anything.
   var in_front = over_map.filter(mark => not is_dot(mark))
-  for index in yard.back_to_front().reversed() {
-    drawing = marks.read_parts([drawings[index]])
+  for feature in yard.back_to_front().reversed() {
+    drawing = marks.read_parts([
+      match feature {
+        :fixture(fixture) => fixtures.draw(fixture)
+        :tree(tree) => fixtures.tree(tree)
+      },
+    ])
     is_drawn = is_among(drawing, gardens)
-    if yard.fixtures.get(index) is some(fixture) and may_be_left_out(fixture, finds) {
+    if feature is :fixture(fixture) and may_be_left_out(fixture, finds) {
       share = share_showing(drawing, in_front)
       expect if is_drawn { share > 0.45 } else { share < 0.6 }
     } else {

@@ -1,5 +1,5 @@
-// Finds the furniture that the frame, or what's in front of it, would cut down to a scrap.
-import ./garden { Fixture, Garden }
+// Leaves out the furniture that the frame, or what's in front of it, would cut down to a scrap.
+import ./garden { Feature, Fixture, Garden }
 import ./plan { Find }
 import ./shapes
 import ./showing
@@ -7,11 +7,11 @@ import ./showing
 // The shapes are only rough, so this is a little over half.
 const least_percent = 51
 
-// These are only left out of the picture. The arcs and labels still keep clear of them, so that a
-// seed keeps its arcs.
-pub fn among(yard: Garden, finds: [Find]) -> List<Fixture> {
+// Returns what's painted of the garden, from back to front. A scrap is only left out of the
+// picture. The arcs and labels still keep clear of it, so that a seed keeps its arcs.
+pub fn leave_out(yard: Garden, finds: [Find]) -> List<Feature> {
   things = finds.flat_map(find => shapes.of_thing(find, :rough))
-  showing.hidden_in(yard, :rough, things, (fixture, in_front) => {
+  showing.without_hidden(yard.back_to_front(), :rough, things, (fixture, in_front) => {
     is_spare(fixture, finds) and showing.percent(fixture, :rough, in_front) < least_percent
   })
 }

@@ -1,33 +1,32 @@
 // Measures how much of a fixture shows, inside the frame and past what's in front of it.
-import ./garden { Fixture, Garden }
+import ./garden { Feature, Fixture }
 import ./shapes { Cover, Precision }
 import ./space { Block, at }
 import ./view { project }
 
-// Walks the garden from front to back, and returns the fixtures that `is_hidden` says too little
-// shows of, given all that's in front. Those hide nothing themselves. `covers` starts as what's
-// printed over the whole garden.
-pub fn hidden_in(
-  yard: Garden,
+// Returns the features, which run from back to front, without each fixture that `is_hidden` says
+// too little shows of, given all that's in front. `covers` starts as what's printed over the
+// garden.
+pub fn without_hidden(
+  features: [Feature],
   precision: Precision,
   take covers: List<Cover>,
   is_hidden: fn(Fixture, [Cover]) -> Bool,
-) -> List<Fixture> {
-  var hidden = List<Fixture>()
-  for index in yard.back_to_front().reversed() {
-    fixture = yard.fixtures.get(index) else {
-      covers += shapes.of_tree(yard.tree)
-      continue
-    }
+) -> List<Feature> {
+  var kept = List<Feature>()
 
-    if is_hidden(fixture, covers) {
-      hidden.push(fixture)
-    } else {
-      covers += shapes.of_fixture(fixture, precision)
+  // The nearest come first, since what's left out hides nothing.
+  for feature in features.reversed() {
+    if feature is :fixture(fixture) and is_hidden(fixture, covers) { continue }
+
+    kept.push(feature)
+    covers += match feature {
+      :fixture(fixture) => shapes.of_fixture(fixture, precision)
+      :tree(tree) => shapes.of_tree(tree)
     }
   }
 
-  hidden
+  kept.reversed()
 }
 
 // Returns how much of the fixture is in the frame, and under none of the covers.
