@@ -44,7 +44,9 @@ fn fit_child(
   drawn = seated.flat_map(other => other.tracks(yard))
   for _ in 0..tries_per_child {
     share = try_hollow(edit rng, owners, child, yard, free_seats, errands) else continue
-    if not has_room(share, seated, yard) or sight.seem_to_tangle(share.arcs(), drawn) { continue }
+    if not has_room(share, seated, yard) or sight.seem_to_tangle(share.bounces(), drawn) {
+      continue
+    }
 
     furnished = with_places(copy yard, share) else continue
     if flies_clear(share, furnished)

@@ -1,10 +1,11 @@
 // Draws what the card prints over the gardens: the arcs, what they lead to, and the labels.
 import markup
+import ./family { Loss }
 import ./fixtures
 import ./garden { Exit, Tree }
 import ./labels { Labels, Line, Patch }
 import ./pictograms { color_of }
-import ./plan { Find, Plan }
+import ./plan { Plan }
 import ./scenery { exit_green }
 import ./sight
 import ./solids
@@ -23,11 +24,10 @@ pub fn draw(made: Plan) -> Html {
   }
 
   for index, track in sight.tracks(made) {
-    find = made.finds.get(index)
-    color = color_of((find?.loss else made.family.still_missing).child)
+    (color, is_missing) = (color_of(track.loss.child), track.loss == made.family.still_missing)
     parts += [
       dotted(track.dots[1..], color),
-      if find is some(found) { lost_thing(found, track.end) } else { impact(track.end, color) },
+      if is_missing { impact(track.end, color) } else { lost_thing(track.loss, track.end) },
       badge(placed.numbers[index].center, index + 1),
     ]
   }
@@ -41,10 +41,10 @@ pub fn dotted(dots: [Pixel], color: Str) -> Html {
   Html.join(dots.map(dot => svg.circle(dot, 4.1, Paint { fill: color, stroke: white, width: 1.4 })))
 }
 
-fn lost_thing(find: Find, spot: Pixel) -> Html {
-  askew = F64(find.loss.year % 5 - 2) * 4.0
-  picture = [pictograms.halo(find.loss.belonging), pictograms.draw(find.loss)]
-  svg.titled(find.loss.belonging.label, [
+fn lost_thing(loss: Loss, spot: Pixel) -> Html {
+  askew = F64(loss.year % 5 - 2) * 4.0
+  picture = [pictograms.halo(loss.belonging), pictograms.draw(loss)]
+  svg.titled(loss.belonging.label, [
     svg.placed(labels.resting_on(spot).center, picture, 0.87, askew),
   ])
 }

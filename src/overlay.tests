@@ -1,6 +1,5 @@
 // These tests read the map on the finished card, and hold it to the plan.
 import random { Rng }
-import ./family { Loss }
 import ./flight { Arc }
 import ./marks { Mark, area_of, copies_of, nearest, only }
 import ./outlines
@@ -283,12 +282,10 @@ test "every belonging, lost in any year, is drawn within the square that labels 
   spot = at(500, 500)
   patch = labels.resting_on(project(spot))
   square = marks.around([patch.corner(), patch.corner().plus(patch.width, patch.height)])
-  arc = Arc { from: at(0, 0), to: spot, rise: 300 }
-  place = garden.Fixture { kind: :pond, block: space.Block.around(spot, 100, 100, 0) }
   belonging = each(family.Belonging.all)
   for year in 1992..=2018 {
-    find = Find { loss: Loss { child: 0, belonging, year }, arc, place }
-    expect square.holds(area_of(marks.read_parts([lost_thing(find, project(spot))])))
+    loss = Loss { child: 0, belonging, year }
+    expect square.holds(area_of(marks.read_parts([lost_thing(loss, project(spot))])))
   }
 }
 

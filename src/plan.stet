@@ -58,7 +58,12 @@ pub fn Hollow.throws(self, arc: Arc, mat: Point) -> Bool {
     and space.turn(@bearing, arc.from.bearing(arc.to)).abs() <= scatter
 }
 
+// The way that a belonging went.
+pub data Bounce { loss: Loss, arc: Arc }
+
 pub data Find { loss: Loss, arc: Arc, place: Fixture }
+
+pub fn Find.bounce(self) -> Bounce { Bounce { loss: @loss, arc: @arc } }
 
 pub data Plan {
   family: Family,
@@ -66,6 +71,11 @@ pub data Plan {
   hollows: List<Hollow>,  // one for each child, in the same order
   finds: List<Find>,      // from left to right on the map
   over_tree: Arc,         // the whole flight of what's still missing, as it went at the time
+}
+
+// One for each find, and then the one that the tree stops.
+pub fn Plan.bounces(self) -> List<Bounce> {
+  @finds.map(find => find.bounce()) + [Bounce { loss: @family.still_missing, arc: @over_tree }]
 }
 
 // Whether the stone is in the crown at this tick, or less than a centimeter from it.

@@ -4,11 +4,11 @@ part fitting
 import random { Rng }
 import ./dice
 import ./family { Family, Loss }
-import ./flight { Arc }
+import ./flight
 import ./garden { Fixture, Garden }
 import ./labels
 import ./landings
-import ./plan { Find, Hollow, Plan, Seat }
+import ./plan { Bounce, Find, Hollow, Plan, Seat }
 import ./sight { Track }
 import ./space { Point, at }
 import ./view
@@ -58,7 +58,7 @@ pub fn is_readable(made: Plan) -> Bool {
 }
 
 // One child's hollow, and where things go from it.
-data Share { child: Size, hollow: Hollow, finds: List<Find>, over_tree: Arc? }
+data Share { child: Size, hollow: Hollow, finds: List<Find>, over_tree: Bounce? }
 
 fn propose(edit rng: Rng, owners: Family) -> Plan? {
   yard = garden.imagine(edit rng, owners)
@@ -85,7 +85,7 @@ fn assemble(owners: Family, yard: Garden, take shares: List<Share>) -> Plan {
     garden: yard,
     hollows: shares.map(share => share.hollow),
     finds: shares.flat_map(share => share.finds).sorted_by(find => view.project(find.arc.to).x),
-    over_tree,
+    over_tree: over_tree.arc,
   }
 }
 
@@ -118,7 +118,7 @@ fn try_hollow(
 ) -> Share? {
   (seat, slope) = (dice.pick(edit rng, free_seats), rng.between(140, 290))
   start = seat.on(yard.mat)
-  var finds = List<Find>(), over_tree: Arc? = none
+  var finds = List<Find>(), over_tree: Bounce? = none
   for Errand { loss, places } in errands {
     place = dice.pick(edit rng, places)
     finds.push(Find { loss, arc: try flight.launch(start, perch(edit rng, place), slope), place })
@@ -128,7 +128,7 @@ fn try_hollow(
   if owners.still_missing.child == child {
     arc = try flight.launch(start, past_tree(edit rng, start, yard), slope)
     arcs.push(arc)
-    over_tree = arc
+    over_tree = Bounce { loss: owners.still_missing, arc }
   }
 
   // The hollow leans midway between its one or two arcs.
@@ -174,17 +174,19 @@ fn is_free(seat: Seat, seated: [Share], yard: Garden) -> Bool {
 }
 
 fn flies_clear(share: Share, yard: Garden) -> Bool {
-  if share.over_tree is some(arc) and not plan.is_outgrown(arc, yard) { return false }
+  if share.over_tree is some(bounce) and not plan.is_outgrown(bounce.arc, yard) { return false }
   share.finds.all(find => find.arrives(yard))
 }
 
-fn Share.arcs(self) -> List<Arc> {
-  var arcs = @finds.map(find => find.arc)
-  if @over_tree is some(arc) { arcs.push(arc) }
-  arcs
+fn Share.bounces(self) -> List<Bounce> {
+  var bounces = @finds.map(find => find.bounce())
+  if @over_tree is some(bounce) { bounces.push(bounce) }
+  bounces
 }
 
-fn Share.tracks(self, yard: Garden) -> List<Track> { @arcs().map(arc => Track(arc, yard)) }
+fn Share.tracks(self, yard: Garden) -> List<Track> {
+  @bounces().map(bounce => Track(bounce.loss, bounce.arc, yard))
+}
 
 fn reads_well(share: Share, drawn: [Track], yard: Garden) -> Bool {
   tracks = share.tracks(yard)

@@ -1,3 +1,4 @@
+import ./flight { Arc }
 import ./samples
 
 // A stone that's flown by Newton's laws, in meters and seconds, without the program's arithmetic.

@@ -1,7 +1,8 @@
 // What a reader can make out on the map. A bounce can be right, and still be hidden or tangled.
+import ./family { Loss }
 import ./flight { Arc }
 import ./garden { Exit, Garden }
-import ./plan { Plan }
+import ./plan { Bounce, Plan }
 import ./solids
 import ./space { Block, Point }
 import ./svg { Pixel }
@@ -15,13 +16,13 @@ pub const hollow_radius = 30  // cm
 const hollow_margin = 6.0
 
 // An arc as it's drawn: evenly spaced dots, as far as a stone gets today.
-pub data Track { dots: List<Pixel>, points: List<Point>, end: Pixel, is_stopped: Bool }
+pub data Track { loss: Loss, dots: List<Pixel>, points: List<Point>, end: Pixel, is_stopped: Bool }
 
 spec fn is_on_arc(arc: Arc, point: Point, last_tick: Int) -> Bool {
   any tick in 0..=last_tick { flight.is_at(arc, tick, point) }
 }
 
-pub fn Track.new(arc: Arc, yard: Garden) -> Track {
+pub fn Track.new(loss: Loss, arc: Arc, yard: Garden) -> Track {
   spec final_tick = plan.strike(arc, yard.tree) else flight.ticks
   claim result.is_stopped == (plan.strike(arc, yard.tree) is not none)
   claim identical(result.end, project(arc.position(final_tick)))
@@ -42,12 +43,13 @@ pub fn Track.new(arc: Arc, yard: Garden) -> Track {
   }
 
   points.push(arc.position(last_tick))
-  Track { dots, points, end: project(arc.position(last_tick)), is_stopped: stop is not none }
+  end = project(arc.position(last_tick))
+  Track { loss, dots, points, end, is_stopped: stop is not none }
 }
 
 // One for each find, and then the one that the tree stops.
 pub fn tracks(made: Plan) -> List<Track> {
-  (made.finds.map(find => find.arc) + [made.over_tree]).map(arc => Track(arc, made.garden))
+  made.bounces().map(bounce => Track(bounce.loss, bounce.arc, made.garden))
 }
 
 fn is_hidden(point: Point, yard: Garden) -> Bool {
@@ -162,9 +164,10 @@ pub fn Track.tangles_with(self, other: Track) -> Bool { @crowds(other) or other.
 
 // A quick guess at whether one hollow's arcs would tangle with each other, or with those that are
 // drawn. It looks at a few points of each flight, where a track looks at hundreds.
-pub fn seem_to_tangle(arcs: [Arc], drawn: [Track]) -> Bool {
-  sketches =
-    arcs.map(arc => List.filled_by(33, step => project(arc.position(flight.ticks * step / 32))))
+pub fn seem_to_tangle(bounces: [Bounce], drawn: [Track]) -> Bool {
+  sketches = bounces.map(
+    bounce => List.filled_by(33, step => project(bounce.arc.position(flight.ticks * step / 32)))
+  )
   if sketches is [first, second] {
     // These stand for what `crowds` asks. The second arc may be the tree's, which is cut short.
     parted = first[11..].all(pixel => second.all(other => other.distance(pixel) > 18.0))
@@ -207,11 +210,10 @@ fn Track.parts_and_crosses(self, other: Track) -> Bool {
 // Rule 8 in NOTES.md.
 pub fn can_follow_arcs(made: Plan) -> Bool {
   drawn = tracks(made)
-  owners = made.finds.map(find => find.loss.child) + [made.family.still_missing.child]
   for index, track in drawn {
     for child, hollow in made.hollows {
       center = hollow.seat.on(made.garden.mat)
-      if child != owners[index] and track.touches_hollow(center) { return false }
+      if child != track.loss.child and track.touches_hollow(center) { return false }
     }
 
     for other in drawn[..index] {
