@@ -5,7 +5,7 @@ import ./marks { Mark, Typeface, only, read_parts }
 import ./pictograms
 import ./plan
 import ./samples { Sample }
-import ./sight
+import ./tracing
 
 test "the card shows every child, seat, arc, lost thing and exit in its plan" {
   set_time_limit(120s)
@@ -18,7 +18,7 @@ test "the card shows every child, seat, arc, lost thing and exit in its plan" {
   }
 
   losses = made.finds.map(find => find.loss) + [made.family.still_missing]
-  for index, track in sight.tracks(made) {
+  for index, track in tracing.tracks(made) {
     expect picture.contains(
       overlay.dotted(track.dots[1..], pictograms.color_of(losses[index].child)).text()
     )

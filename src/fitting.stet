@@ -44,7 +44,7 @@ fn fit_child(
   drawn = seated.flat_map(other => other.tracks(yard))
   for _ in 0..tries_per_child {
     share = try_hollow(edit rng, owners, child, yard, free_seats, errands) else continue
-    if not has_room(share, seated, yard) or sight.seem_to_tangle(share.bounces(), drawn) {
+    if not has_room(share, seated, yard) or guesses.seem_crowded(share.bounces(), drawn) {
       continue
     }
 
@@ -65,7 +65,7 @@ fn fit_child(
 fn places_for(edit rng: Rng, loss: Loss, owners: Family, yard: Garden) -> List<Fixture> {
   match loss.place {
     some(kind) if kind.stands_free() => yard.sites_for(edit rng, kind)
-      .filter(site => sight.could_end_at(site.block.center(site.block.top), yard))
+      .filter(site => guesses.could_end_at(site.block.center(site.block.top), yard))
     some(kind) => yard.fixtures.filter(fixture => fixture.kind == kind)
     none => yard.fixtures.filter(
       fixture => fixture.kind.place is not none and not owners.places().has(fixture.kind)
@@ -87,6 +87,6 @@ fn with_places(take yard: Garden, share: Share) -> Garden? {
 // New furniture mustn't hide anything, or get in the way of the children who are already seated.
 fn is_undisturbed(yard: Garden, seated: [Share], drawn: [Track]) -> Bool {
   sight.is_open(yard)
-    and drawn.all(track => track.is_in_view(yard))
+    and drawn.all(track => sight.is_in_view(track, yard))
     and seated.all(share => flies_clear(share, yard))
 }

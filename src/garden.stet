@@ -81,6 +81,11 @@ pub fn Exit.arrow(self, inside: Int) -> List<Point> {
   corners.map(((out, aside)) => @beyond(out, aside))
 }
 
+// What has to show of an exit: the middle of its gap, and the edge of its arrow from there on out.
+pub fn Exit.way_out(self) -> List<Point> {
+  space.spaced_around(@arrow(inside: 0), 5) + [@gap.center(60)]
+}
+
 pub data Garden {
   fixtures: List<Fixture>,
   mat: Point,  // the middle of the trampoline

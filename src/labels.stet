@@ -1,8 +1,9 @@
 // Finds a free spot on the map for each label, close to what it names.
+import ./exits { shows_exits }
 import ./garden { Exit, Garden, Tree }
 import ./plan { Plan }
-import ./sight
 import ./svg { Pixel, xy }
+import ./tracing
 import ./view { project }
 
 pub data Patch { center: Pixel, width: F64, height: F64 }
@@ -31,14 +32,14 @@ pub fn Patch.nearest_to(self, pixel: Pixel) -> Pixel {
 pub fn resting_on(spot: Pixel) -> Patch { square(spot.plus(0.0, -12.0), 46.0) }
 
 // The lost thing that an arc leads to, or the star where the tree stops it.
-pub fn end_of(track: sight.Track) -> Patch {
+pub fn end_of(track: tracing.Track) -> Patch {
   if track.is_stopped { square(track.end, 34.0) } else { resting_on(track.end) }
 }
 
 pub data Line { from: Pixel, to: Pixel }
 
 pub data Labels {
-  numbers: List<Patch>,  // one for each of `sight.tracks`
+  numbers: List<Patch>,  // one for each of `tracing.tracks`
   exits: List<Patch>,
   tree: Patch,    // the inset of the young tree
   leader: Line?,  // from there to today's tree, if there's a way through
@@ -63,16 +64,16 @@ pub fn place(made: Plan) -> Labels? {
   claim if result is some(labels) {
     all = labels.numbers + labels.exits + [labels.tree]
     are_spread(all, 0)
-      and (every track in sight.tracks(made) {
+      and (every track in tracing.tracks(made) {
         every dot in track.dots {
           every label in all { are_apart(square(dot, 14.0), label) }
         }
       })
   }
 
-  tracks = sight.tracks(made)
+  tracks = tracing.tracks(made)
   ends = tracks.map(end_of)
-  if not sight.shows_exits(made.garden, ends.map(end => end.center)) { return none }
+  if not shows_exits(made.garden, ends.map(end => end.center)) { return none }
 
   var taken = landmarks(made.garden) + ends
   for index, track in tracks {
@@ -179,7 +180,7 @@ pub fn landmarks(yard: Garden) -> List<Patch> {
   ]
   for exit in yard.exits {
     for out in -150..=170 by 40 { patches.push(square(project(exit.beyond(out)), 22.0)) }
-    patches += sight.way_out(exit).map(point => square(project(point), 3.0))
+    patches += exit.way_out().map(point => square(project(point), 3.0))
   }
 
   patches + furniture(yard)

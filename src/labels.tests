@@ -30,7 +30,7 @@ test "each number is closer to the end of its own arc than to any other's" (seed
   set_time_limit(120s)
   made = search.plan_for(seed)
   labels = place(made) else panic("the search let a crowded map through")
-  tracks = sight.tracks(made)
+  tracks = tracing.tracks(made)
   expect labels.numbers.size == tracks.size
   for index, number in labels.numbers {
     expect tracks.find_min_by(track => resting_on(track.end).center.distance(number.center))

@@ -7,9 +7,9 @@ import ./labels { Labels, Line, Patch }
 import ./pictograms { color_of }
 import ./plan { Plan }
 import ./scenery { exit_green }
-import ./sight
 import ./solids
 import ./svg { Font, Paint, Pixel, flat, ink, outlined, pen, white, xy }
+import ./tracing
 import ./view { project }
 
 // The sky of any picture that shows the past.
@@ -20,10 +20,10 @@ pub fn draw(made: Plan) -> Html {
   var parts: List<Html> = [young_tree(made.garden.tree, made.family.still_missing.year, placed)]
   for child, hollow in made.hollows {
     paint = Paint { fill: color_of(child), stroke: white, width: 1.5 }
-    parts.push(solids.disc(hollow.seat.on(made.garden.mat), sight.hollow_radius, paint))
+    parts.push(solids.disc(hollow.seat.on(made.garden.mat), tracing.hollow_radius, paint))
   }
 
-  for index, track in sight.tracks(made) {
+  for index, track in tracing.tracks(made) {
     (color, is_missing) = (color_of(track.loss.child), track.loss == made.family.still_missing)
     parts += [
       dotted(track.dots[1..], color),

@@ -1,5 +1,6 @@
 // These tests read the gardens on the finished card, and hold them to the plan.
 import random { Rng }
+import ./crossings
 import ./family
 import ./family_file
 import ./labels
@@ -8,7 +9,6 @@ import ./overlay
 import ./plan { Plan }
 import ./samples { Intruder, Sample, map_area }
 import ./search
-import ./sight
 import ./view { project }
 
 fn gardens_in(sample: Sample) -> List<Mark> {
@@ -232,7 +232,7 @@ fn move_to_frame(edit rng: Rng, take made: Plan, index: Int) -> Plan? {
 }
 
 fn expect_fair_verdict(made: Plan) {
-  if not sight.can_follow_arcs(made) or labels.place(made) is none { return }
+  if not crossings.can_follow_arcs(made) or labels.place(made) is none { return }
 
   gardens = marks.read_parts([draw(made.garden, made.finds)])
   shares = shares_of_places(made.finds, gardens, marks.read_parts([overlay.draw(made)]))

@@ -1,16 +1,29 @@
 // Finds a plan for a seed, by trying hollows in a garden, and another garden if those run out.
+//
+// Three kinds of check can refuse something:
+// - Rules that each garden or each try has to keep are in `plan`, `sight` and `crowding`.
+// - Guesses, which no rule depends on, are in `guesses`.
+// - The final check on a whole plan is `Plan.is_sound` and `is_readable`.
+//
+// A seed has to keep its card, so all but the final check is frozen: the first two kinds, the
+// number of tries, and each roll of the dice here and in `family` and `garden`. To refuse one more
+// try, or one less, changes every later roll, and gives other arcs to seeds whose cards were fine.
 part fitting
 
 import random { Rng }
+import ./crossings
+import ./crowding
 import ./dice
 import ./family { Family, Loss }
 import ./flight
 import ./garden { Fixture, Garden }
+import ./guesses
 import ./labels
 import ./landings
 import ./plan { Bounce, Find, Hollow, Plan, Seat }
-import ./sight { Track }
+import ./sight
 import ./space { Point, at }
+import ./tracing { Track }
 import ./view
 
 // The hardest mix of places suits about one garden in 1,000, so no seed should come near this.
@@ -34,7 +47,7 @@ pub fn plan_for(seed: u64, ours: Family? = none) -> Plan {
   claim if succeeds and ours is some(given) { result.family == given }
   claim if succeeds { plan.finds_are_the_losses(result) }
   claim if succeeds { plan.places_are_kept(result) }
-  claim if succeeds { sight.can_follow_arcs(result) }
+  claim if succeeds { crossings.can_follow_arcs(result) }
   claim if succeeds {
     labels.place(result) is some(placed) and landings.shows_places(result, placed)
   }
@@ -49,10 +62,9 @@ pub fn plan_for(seed: u64, ours: Family? = none) -> Plan {
   fail NoGarden {}
 }
 
-// A new rule belongs here, and not among the tries for a hollow. Refusing a try changes every later
-// roll of the dice, and so gives other arcs to seeds whose cards were fine.
+// A new rule belongs here, where it only changes the cards that break it.
 pub fn is_readable(made: Plan) -> Bool {
-  sight.can_follow_arcs(made)
+  crossings.can_follow_arcs(made)
     and labels.place(made) is some(placed)
     and landings.shows_places(made, placed)
 }
@@ -190,6 +202,12 @@ fn Share.tracks(self, yard: Garden) -> List<Track> {
 
 fn reads_well(share: Share, drawn: [Track], yard: Garden) -> Bool {
   tracks = share.tracks(yard)
-  if tracks is [first, second] and first.tangles_with(second) { return false }
-  tracks.all(track => track.is_in_view(yard) and not drawn.any(other => track.tangles_with(other)))
+  if tracks is [first, second]
+      and (crowding.are_crowded(first, second) or guesses.seem_to_cross(first, second)) {
+    return false
+  }
+
+  tracks.all(track => {
+    sight.is_in_view(track, yard) and not drawn.any(other => crowding.are_crowded(track, other))
+  })
 }

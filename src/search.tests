@@ -159,7 +159,7 @@ test "any family's things are in their places, by real flights that can be seen"
   expect_real_flights(made)
   expect made.finds.all(find => find.loss.place is none or find.loss.place == find.place.kind)
   expect sight.is_open(made.garden)
-    and sight.tracks(made).all(track => track.is_in_view(made.garden))
+    and tracing.tracks(made).all(track => sight.is_in_view(track, made.garden))
 
   // No two things are in the same kind of place, and no furniture is there twice or on another's
   // ground.

@@ -3,9 +3,9 @@ import markup
 import random
 import ./labels { Patch }
 import ./plan { Plan }
-import ./sight { Track }
 import ./solids
 import ./svg { Paint, Pixel, flat, pen, white }
+import ./tracing { Track }
 import ./view { project }
 
 const slate = "#34506e"
@@ -59,7 +59,7 @@ fn misses(pixels: [Pixel], patches: [Patch]) -> Bool {
 }
 
 pub fn hail(made: Plan, seed: u64) -> Html {
-  tracks = sight.tracks(made)
+  tracks = tracing.tracks(made)
   placed = labels.place(made) else panic("the search only returns a plan that has room for labels")
   printed = placed.numbers + placed.exits + [placed.tree] + tracks.map(labels.end_of)
   Html.join(
@@ -103,7 +103,7 @@ fn striking(made: Plan, tracks: [Track], printed: [Patch]) -> List<Html> {
     for other, hollow in hollows {
       if other == child { continue }
 
-      edge = solids.disc_edge(hollow, sight.hollow_radius)
+      edge = solids.disc_edge(hollow, tracing.hollow_radius)
       near += edge.map(at => Obstacle { at, radius: 1.7 })
       near.push(Obstacle { at: spots[other], radius: stone_radius + 1.0 })
     }
