@@ -1,16 +1,19 @@
 // Rule 6 in NOTES.md: each exit can be seen.
-import ./garden { Garden }
+import ./labels
+import ./plan { Plan }
 import ./sight
 import ./space { Block }
-import ./svg { Pixel }
+import ./tracing
 import ./view { project }
 
 // How far from its middle a lost thing's drawing can reach, in pixels.
 const thing_radius = 35.0
 
-// Whether each exit is clear of the furniture, the tree as it is and as it was, and the lost things
-// that are drawn around these pixels. Only the fence and the hedge may hide some of it.
-pub fn shows_exits(yard: Garden, things: [Pixel]) -> Bool {
+// Whether each exit is clear of the furniture, the tree as it is and as it was, and whatever is
+// drawn at the end of each arc. Only the fence and the hedge may hide some of it.
+pub fn are_in_view(made: Plan) -> Bool {
+  yard = made.garden
+  things = tracing.tracks(made).map(track => labels.end_of(track).center)
   furniture = yard.fixtures.filter(fixture => fixture.kind.stands_free())
   blocks =
     furniture.map(fixture => fixture.block) + [yard.tree.trunk(), yard.tree.back_then().block()]

@@ -52,8 +52,7 @@ fn fit_child(
     if flies_clear(share, furnished)
         and reads_well(share, drawn, furnished)
         and is_undisturbed(furnished, seated, drawn)
-        // Labels only get harder to place, so there's no use in going on without room for these.
-        and labels.place(assemble(owners, furnished, seated + [share])) is not none {
+        and guesses.could_be_labeled(assemble(owners, furnished, seated + [share])) {
       yard = furnished
       return share
     }

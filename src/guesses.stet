@@ -1,9 +1,11 @@
 // Guesses that only steer the search. No rule depends on one, and each may refuse what's fine or
 // pass what isn't. They're all frozen (see search.stet).
 import ./crowding { end_gap, least_gap, parting_gap }
+import ./exits
 import ./flight { Arc }
-import ./garden { Garden }
-import ./plan { Bounce }
+import ./garden { Garden, Tree }
+import ./labels { Labels, Patch }
+import ./plan { Bounce, Plan }
 import ./sight
 import ./space { Point }
 import ./svg { Pixel }
@@ -65,4 +67,22 @@ fn swaps_sides(track: Track, other: Track) -> Bool {
   }
 
   sides.size > 1
+}
+
+// Whether a map that lacks some of its arcs is worth finishing, since exits and labels only get
+// more crowded. Changing `exits` or `labels` changes this too, and so can give other arcs to a
+// family that remembers places.
+pub fn could_be_labeled(partial: Plan) -> Bool {
+  exits.are_in_view(partial)
+    and labels.place(partial) is some(placed)
+    and has_room_by_trunk(partial.garden.tree, placed)
+}
+
+// Whether a small label would fit beside the trunk. The card has no such label, but a search that
+// stopped asking would take gardens that it now passes over, and give those seeds other cards.
+pub fn has_room_by_trunk(tree: Tree, placed: Labels) -> Bool {
+  foot = project(tree.block().center())
+  [foot.plus(0.0, 17.0), foot.plus(70.0, -50.0), foot.plus(-70.0, -50.0)].any(
+    center => Patch { center, width: 88.0, height: 22.0 }.fits_among(placed.taken)
+  )
 }

@@ -1,5 +1,4 @@
 // Finds a free spot on the map for each label, close to what it names.
-import ./exits { shows_exits }
 import ./garden { Exit, Garden, Tree }
 import ./plan { Plan }
 import ./svg { Pixel, xy }
@@ -17,7 +16,7 @@ fn Patch.overlaps(self, other: Patch) -> Bool {
     and (@center.y - other.center.y).abs() < (@height + other.height) / 2.0
 }
 
-fn Patch.fits_among(self, taken: [Patch]) -> Bool {
+pub fn Patch.fits_among(self, taken: [Patch]) -> Bool {
   view.is_in_frame(@corner(), 6.0)
     and view.is_in_frame(@corner().plus(@width, @height), 6.0)
     and not taken.any(other => other.overlaps(self))
@@ -41,8 +40,9 @@ pub data Line { from: Pixel, to: Pixel }
 pub data Labels {
   numbers: List<Patch>,  // one for each of `tracing.tracks`
   exits: List<Patch>,
-  tree: Patch,    // the inset of the young tree
-  leader: Line?,  // from there to today's tree, if there's a way through
+  tree: Patch,         // the inset of the young tree
+  leader: Line?,       // from there to today's tree, if there's a way through
+  taken: List<Patch>,  // all that the inset has to keep off
 }
 
 // Whether there's room between two patches, side to side or top to bottom.
@@ -58,7 +58,7 @@ spec fn are_spread(patches: [Patch], first: Int) -> Bool {
   }
 }
 
-// Returns none if the map is too crowded for any one of them, or for an exit to be seen.
+// Returns none if the map is too crowded for any one of them.
 pub fn place(made: Plan) -> Labels? {
   // No label covers another, or a dot of any arc.
   claim if result is some(labels) {
@@ -73,8 +73,6 @@ pub fn place(made: Plan) -> Labels? {
 
   tracks = tracing.tracks(made)
   ends = tracks.map(end_of)
-  if not shows_exits(made.garden, ends.map(end => end.center)) { return none }
-
   var taken = landmarks(made.garden) + ends
   for index, track in tracks {
     invariant every done in tracks[..index] {
@@ -105,17 +103,8 @@ pub fn place(made: Plan) -> Labels? {
     exits.push(try occupy(edit taken, sign_spots(exit), 104.0, 50.0))
   }
 
-  if not has_room_by_trunk(made.garden.tree, taken) { return none }
   tree = try find_inset(made.garden, taken)
-  Labels { numbers, exits, tree, leader: leader(tree, made.garden, taken) }
-}
-
-// Nothing is put in this room, but a search that didn't ask for it would give seeds other arcs.
-fn has_room_by_trunk(tree: Tree, taken: [Patch]) -> Bool {
-  foot = project(tree.block().center())
-  [foot.plus(0.0, 17.0), foot.plus(70.0, -50.0), foot.plus(-70.0, -50.0)].any(
-    center => Patch { center, width: 88.0, height: 22.0 }.fits_among(taken)
-  )
+  Labels { numbers, exits, tree, leader: leader(tree, made.garden, taken), taken }
 }
 
 fn on_trunk(tree: Tree) -> Pixel { project(tree.block().center(50)) }

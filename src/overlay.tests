@@ -1,5 +1,6 @@
 // These tests read the map on the finished card, and hold it to the plan.
 import random { Rng }
+import ./exits
 import ./flight { Arc }
 import ./marks { Mark, area_of, copies_of, nearest, only }
 import ./outlines
@@ -296,7 +297,7 @@ test "an exit isn't covered by a shed, a lost thing, the tree or a number" {
 }
 
 // Few seeds put anything near an exit, so this moves things there.
-test "whatever is moved near an exit, a map that has room for labels still shows it" (seed: u64) {
+test "whatever is moved near an exit, a map that's accepted still shows it" (seed: u64) {
   set_time_limit(120s)
   expect_exits_survive_crowding(seed)
 }
@@ -314,7 +315,7 @@ fn expect_exits_survive_crowding(seed: u64) {
   for exit in made.garden.exits {
     for intruder in Intruder.all {
       crowded = move_near(edit rng, made, intruder, exit) else continue
-      if labels.place(crowded) is none { continue }
+      if not exits.are_in_view(crowded) or labels.place(crowded) is none { continue }
       expect what_covers_exits(crowded, map_of(crowded)) == []
     }
   }

@@ -3,7 +3,7 @@ import random { Rng }
 import ./crossings
 import ./family
 import ./family_file
-import ./labels
+import ./guesses
 import ./marks { Mark, area_of, copies_of, only }
 import ./overlay
 import ./plan { Plan }
@@ -232,7 +232,7 @@ fn move_to_frame(edit rng: Rng, take made: Plan, index: Int) -> Plan? {
 }
 
 fn expect_fair_verdict(made: Plan) {
-  if not crossings.can_follow_arcs(made) or labels.place(made) is none { return }
+  if not crossings.can_follow_arcs(made) or not guesses.could_be_labeled(made) { return }
 
   gardens = marks.read_parts([draw(made.garden, made.finds)])
   shares = shares_of_places(made.finds, gardens, marks.read_parts([overlay.draw(made)]))

@@ -14,6 +14,7 @@ import random { Rng }
 import ./crossings
 import ./crowding
 import ./dice
+import ./exits
 import ./family { Family, Loss }
 import ./flight
 import ./garden { Fixture, Garden }
@@ -48,8 +49,11 @@ pub fn plan_for(seed: u64, ours: Family? = none) -> Plan {
   claim if succeeds { plan.finds_are_the_losses(result) }
   claim if succeeds { plan.places_are_kept(result) }
   claim if succeeds { crossings.can_follow_arcs(result) }
+  claim if succeeds { exits.are_in_view(result) }
   claim if succeeds {
-    labels.place(result) is some(placed) and landings.shows_places(result, placed)
+    labels.place(result) is some(placed)
+      and guesses.has_room_by_trunk(result.garden.tree, placed)
+      and landings.shows_places(result, placed)
   }
 
   var rng = random.new(seed)
@@ -65,7 +69,9 @@ pub fn plan_for(seed: u64, ours: Family? = none) -> Plan {
 // A new rule belongs here, where it only changes the cards that break it.
 pub fn is_readable(made: Plan) -> Bool {
   crossings.can_follow_arcs(made)
+    and exits.are_in_view(made)
     and labels.place(made) is some(placed)
+    and guesses.has_room_by_trunk(made.garden.tree, placed)
     and landings.shows_places(made, placed)
 }
 
