@@ -54,6 +54,8 @@ pub fn Family.losses_of(self, child: Size) -> List<Loss> {
 // The places where things are known to be, which the garden has to have.
 pub fn Family.places(self) -> List<Kind> { @losses.filter_map(loss => loss.place) }
 
+pub fn Family.remembers_places(self) -> Bool { not @places().is_empty() }
+
 // The year that the youngest turned 15.
 pub fn Family.end_of_childhood(self) -> Int { @children[@children.size - 1].born + 15 }
 

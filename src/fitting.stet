@@ -7,7 +7,7 @@ part of search
 const goes_per_garden = 10
 
 fn fit(edit rng: Rng, owners: Family, take yard: Garden) -> Plan? {
-  first = try fit_child(edit rng, owners, owners.still_missing.child, edit yard, [])
+  first = try seat_child(edit rng, owners, owners.still_missing.child, edit yard, [])
   for _ in 0..goes_per_garden {
     if fit_others(edit rng, owners, yard, first) is some(made) { return made }
   }
@@ -22,54 +22,27 @@ fn fit_others(edit rng: Rng, owners: Family, take yard: Garden, first: Share) ->
 
   // A child with two things to find has less choice, and so goes sooner.
   for child in others.sorted_by(child => -owners.losses_of(child).size) {
-    shares.push(try fit_child(edit rng, owners, child, edit yard, shares))
+    shares.push(try seat_child(edit rng, owners, child, edit yard, shares))
   }
 
   assemble(owners, yard, shares)
 }
 
-// Adds the child's furniture to the garden, if it finds them a seat.
-fn fit_child(
-  edit rng: Rng,
+// Returns the garden with this share's furniture in it, if that suits everyone.
+fn furnish_for(
+  share: Share,
   owners: Family,
-  child: Size,
-  edit yard: Garden,
+  yard: Garden,
   seated: [Share],
-) -> Share? {
-  free_seats = seats.filter(seat => is_free(seat, seated, yard))
-  errands = owners.losses_of(child)
-    .map(loss => Errand { loss, places: places_for(edit rng, loss, owners, yard) })
-  if free_seats.is_empty() or errands.any(errand => errand.places.is_empty()) { return none }
+  drawn: [Track],
+) -> Garden? {
+  if guesses.seem_crowded(share.bounces(), drawn) { return none }
 
-  drawn = seated.flat_map(other => other.tracks(yard))
-  for _ in 0..tries_per_child {
-    share = try_hollow(edit rng, owners, child, yard, free_seats, errands) else continue
-    if not has_room(share, seated, yard) or guesses.seem_crowded(share.bounces(), drawn) {
-      continue
-    }
-
-    furnished = with_places(copy yard, share) else continue
-    if flies_clear(share, furnished)
-        and reads_well(share, drawn, furnished)
-        and is_undisturbed(furnished, seated, drawn)
-        and guesses.could_be_labeled(assemble(owners, furnished, seated + [share])) {
-      yard = furnished
-      return share
-    }
-  }
-
-  none
-}
-
-fn places_for(edit rng: Rng, loss: Loss, owners: Family, yard: Garden) -> List<Fixture> {
-  match loss.place {
-    some(kind) if kind.stands_free() => yard.sites_for(edit rng, kind)
-      .filter(site => guesses.could_end_at(site.block.center(site.block.top), yard))
-    some(kind) => yard.fixtures.filter(fixture => fixture.kind == kind)
-    none => yard.fixtures.filter(
-      fixture => fixture.kind.place is not none and not owners.places().has(fixture.kind)
-    )
-  }
+  furnished = try with_places(yard, share)
+  suits_everyone = suits(share, drawn, furnished)
+    and is_undisturbed(furnished, seated, drawn)
+    and guesses.could_be_labeled(assemble(owners, furnished, seated + [share]))
+  if suits_everyone { furnished } else { none }
 }
 
 // Returns the garden with any furniture that this share brings, if there's room for that.

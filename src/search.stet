@@ -5,9 +5,9 @@
 // - Guesses, which no rule depends on, are in `guesses`.
 // - The final check on a whole plan is `Plan.is_sound` and `is_readable`.
 //
-// A seed has to keep its card, so all but the final check is frozen: the first two kinds, the
-// number of tries, and each roll of the dice here and in `family` and `garden`. To refuse one more
-// try, or one less, changes every later roll, and gives other arcs to seeds whose cards were fine.
+// A seed has to keep its card, so the first two kinds are frozen, wherever they're asked. So are
+// the number and order of the tries, and each roll of the dice here and in `family` and `garden`.
+// Refusing one try more or less changes every later roll, and so the arcs of cards that were fine.
 part fitting
 
 import random { Rng }
@@ -79,17 +79,17 @@ pub fn is_readable(made: Plan) -> Bool {
 data Share { child: Size, hollow: Hollow, finds: List<Find>, over_tree: Bounce? }
 
 fn propose(edit rng: Rng, owners: Family) -> Plan? {
-  yard = garden.imagine(edit rng, owners)
+  var yard = garden.imagine(edit rng, owners)
   if not sight.is_open(yard) { return none }
 
-  if not owners.places().is_empty() { return fit(edit rng, owners, yard) }
+  if owners.remembers_places() { return fit(edit rng, owners, yard) }
 
   var shares = List<Share>()
 
   // The child whose hollow has to face the tree has the least choice, and so goes first.
   for turn in 0..owners.children.size {
     child = Size((owners.still_missing.child + turn) % owners.children.size)
-    shares.push(try seat_child(edit rng, owners, child, yard, shares))
+    shares.push(try seat_child(edit rng, owners, child, edit yard, shares))
   }
 
   assemble(owners, yard, shares)
@@ -110,15 +110,32 @@ fn assemble(owners: Family, yard: Garden, take shares: List<Share>) -> Plan {
 // A thing to find, and the places where it could be.
 data Errand { loss: Loss, places: List<Fixture> }
 
-fn seat_child(edit rng: Rng, owners: Family, child: Size, yard: Garden, seated: [Share]) -> Share? {
-  places = yard.fixtures.filter(fixture => fixture.kind.place is not none)
-  errands = owners.losses_of(child).map(loss => Errand { loss, places })
+// Tries hollows for one child. If the family remembers places, the child's furniture is added to
+// the garden.
+fn seat_child(
+  edit rng: Rng,
+  owners: Family,
+  child: Size,
+  edit yard: Garden,
+  seated: [Share],
+) -> Share? {
+  is_fitting = owners.remembers_places()
+
+  // It wastes tries to pick among seats that aren't free, but that roll of the dice is frozen.
+  choices = seats.filter(seat => not is_fitting or is_free(seat, seated, yard))
+  errands = owners.losses_of(child)
+    .map(loss => Errand { loss, places: places_for(edit rng, loss, owners, yard) })
+  if choices.is_empty() or errands.any(errand => errand.places.is_empty()) { return none }
+
   drawn = seated.flat_map(other => other.tracks(yard))
   for _ in 0..tries_per_child {
-    share = try_hollow(edit rng, owners, child, yard, seats, errands) else continue
-    if has_room(share, seated, yard)
-        and flies_clear(share, yard)
-        and reads_well(share, drawn, yard) {
+    share = try_hollow(edit rng, owners, child, yard, choices, errands) else continue
+    if not has_room(share, seated, yard) { continue }
+
+    if not is_fitting {
+      if suits(share, drawn, yard) { return share }
+    } else if furnish_for(share, owners, yard, seated, drawn) is some(furnished) {
+      yard = furnished
       return share
     }
   }
@@ -126,15 +143,26 @@ fn seat_child(edit rng: Rng, owners: Family, child: Size, yard: Garden, seated: 
   none
 }
 
+fn places_for(edit rng: Rng, loss: Loss, owners: Family, yard: Garden) -> List<Fixture> {
+  match loss.place {
+    some(kind) if kind.stands_free() => yard.sites_for(edit rng, kind)
+      .filter(site => guesses.could_end_at(site.block.center(site.block.top), yard))
+    some(kind) => yard.fixtures.filter(fixture => fixture.kind == kind)
+    none => yard.fixtures.filter(
+      fixture => fixture.kind.place is not none and not owners.places().has(fixture.kind)
+    )
+  }
+}
+
 fn try_hollow(
   edit rng: Rng,
   owners: Family,
   child: Size,
   yard: Garden,
-  free_seats: [Seat],
+  choices: [Seat],
   errands: [Errand],
 ) -> Share? {
-  (seat, slope) = (dice.pick(edit rng, free_seats), rng.between(140, 290))
+  (seat, slope) = (dice.pick(edit rng, choices), rng.between(140, 290))
   start = seat.on(yard.mat)
   var finds = List<Find>(), over_tree: Bounce? = none
   for Errand { loss, places } in errands {
@@ -189,6 +217,10 @@ fn has_room(share: Share, seated: [Share], yard: Garden) -> Bool {
 
 fn is_free(seat: Seat, seated: [Share], yard: Garden) -> Bool {
   seated.all(other => other.hollow.seat.on(yard.mat).distance(seat.on(yard.mat)) > 100)
+}
+
+fn suits(share: Share, drawn: [Track], yard: Garden) -> Bool {
+  flies_clear(share, yard) and reads_well(share, drawn, yard)
 }
 
 fn flies_clear(share: Share, yard: Garden) -> Bool {
