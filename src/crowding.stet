@@ -8,15 +8,19 @@ pub const parting_gap = 16.0
 pub const least_gap = 15.0
 pub const end_gap = 55.0
 
-pub fn are_crowded(one: Track, other: Track) -> Bool { crowds(one, other) or crowds(other, one) }
+// The ends are asked about first, since that's quickest.
+pub fn are_crowded(one: Track, other: Track) -> Bool {
+  one.comes_within(end_gap, other.end)
+    or other.comes_within(end_gap, one.end)
+    or runs_beside(one, other)
+    or runs_beside(other, one)
+}
 
 // Two arcs from one hollow start together, but have to part early.
-fn crowds(track: Track, other: Track) -> Bool {
+fn runs_beside(track: Track, other: Track) -> Bool {
   parting = parting_dot(track, other) else return true
   allowed = if track.points[0] == other.points[0] { track.dots.size * 2 / 5 } else { 0 }
-  parting > allowed
-    or track.dots[parting..].any(dot => other.comes_within(least_gap, dot))
-    or track.comes_within(end_gap, other.end)
+  parting > allowed or track.dots[parting..].any(dot => other.comes_within(least_gap, dot))
 }
 
 // Returns the position of the track's first dot that has parted from the other, if one has.

@@ -238,14 +238,19 @@ fn Share.tracks(self, yard: Garden) -> List<Track> {
   @bounces().map(bounce => Track(bounce.loss, bounce.arc, yard))
 }
 
+// Tracing is slow, so a second arc is only traced if the first reads well.
 fn reads_well(share: Share, drawn: [Track], yard: Garden) -> Bool {
-  tracks = share.tracks(yard)
-  if tracks is [first, second]
-      and (crowding.are_crowded(first, second) or guesses.seem_to_cross(first, second)) {
-    return false
+  var own = List<Track>()
+  for Bounce { loss, arc } in share.bounces() {
+    track = Track(loss, arc, yard)
+    is_plain = sight.is_in_view(track, yard)
+      and not drawn.any(other => crowding.are_crowded(track, other))
+      and not own.any(
+        other => crowding.are_crowded(track, other) or guesses.seem_to_cross(track, other)
+      )
+    if not is_plain { return false }
+    own.push(track)
   }
 
-  tracks.all(track => {
-    sight.is_in_view(track, yard) and not drawn.any(other => crowding.are_crowded(track, other))
-  })
+  true
 }
