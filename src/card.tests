@@ -73,6 +73,9 @@ fn Mark.is_under(self, pixel: svg.Pixel) -> Bool {
   }
 }
 
+// A ground for words that are tried without the rest of the card.
+fn paper_only() -> Html { svg.rect(xy(1.0, 1.0), 1198.0, 1718.0, flat(paper)) }
+
 // Words keep 6 pixels from other words, stay 2 pixels inside the box or disc that they're printed
 // on, and aren't cut by the edge of any other box.
 fn expect_words_fit(drawn: [Mark]) {
@@ -131,8 +134,7 @@ test "the words fit in each font, with the widest names, and every belonging in 
   var made = search.plan_for(7)
   (typeface, (names, addresses)) = (each(Typeface.all), names_and_addresses())
   made.family.address = widest(addresses, typeface)
-  paper_only = svg.rect(xy(0.0, 0.0), 1200.0, 1720.0, flat(paper))
-  expect_words_fit(read_parts([paper_only, header(made.family)], typeface))
+  expect_words_fit(read_parts([paper_only(), header(made.family)], typeface))
 
   letters = each(Set.of(names.map(name => name.size)).keys())
   name = widest(names.filter(other => other.size == letters), typeface)
@@ -160,11 +162,10 @@ test "the card asks for the four fonts that its words fit in, before any other" 
 test "the longest address is whole and clear of the title, in any letter and each font" {
   set_time_limit(120s)
   var owners = samples.any_family(0)
-  paper_only = svg.rect(xy(0.0, 0.0), 1200.0, 1720.0, flat(paper))
   for letter in samples.letters() {
     owners.address = letter.repeat(30)
     for typeface in Typeface.all {
-      drawn = read_parts([paper_only, header(owners)], typeface)
+      drawn = read_parts([paper_only(), header(owners)], typeface)
       expect_words_fit(drawn)
       expect drawn.count(mark => mark.says(owners.address)) == 1
     }
@@ -237,11 +238,10 @@ fn map_in(picture: Str) -> Text {
 // Expects the whole dedication to be one text, below the panels, and between the other two texts
 // of the foot, which haven't moved.
 fn expect_dedication_fits(seed: u64, dedication: Str) {
-  paper_only = svg.rect(xy(1.0, 1.0), 1198.0, 1718.0, flat(paper))
   foot = footer(seed, dedication)
   expect foot.text().count("<text ") == 3
   for typeface in Typeface.all {
-    drawn = read_parts([paper_only, foot], typeface)
+    drawn = read_parts([paper_only(), foot], typeface)
     expect_words_fit(drawn)
 
     (request, lines, number) = (drawn[1], drawn[2..drawn.size - 1], drawn[drawn.size - 1])

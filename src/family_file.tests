@@ -1,19 +1,12 @@
 import random
 import ./dice
-import ./samples
+import ./samples { ada_and_jose }
 
-const larch_avenue: List<Text> = [
-  "address: 14 Larch Avenue",
-  "child: Ada, 1988, 2007",
-  "child: José, 1991, 2009",
-  "lost: Ada, sandal, 1995, pond",
-  "lost: José, retainer, 2003",
-  "lost: José, toy car, 1998, tree",
-]
+fn usual_lines() -> List<Text> { ada_and_jose.lines().map(line => Text(line)) }
 
-// Returns that file with one line changed, or with more after its last.
+// Returns Ada and José's file with one line changed, or with more after its last.
 fn with_line(number: Int, text: Str) -> Text {
-  var lines = copy larch_avenue
+  var lines = usual_lines()
   lines.grow_to(number, "")
   lines[number - 1] = text
   lines.join("\n")
@@ -26,7 +19,7 @@ fn verdict(contents: [u8]) -> Text {
 
 test "a file gives just the family that it describes, whatever the order of its lines" (seed: u64) {
   var rng = random.new(seed)
-  expect read(dice.shuffled(edit rng, larch_avenue).join("\n")) == Family {
+  expect read(dice.shuffled(edit rng, usual_lines()).join("\n")) == Family {
     address: "14 Larch Avenue",
     children: [
       Child { name: "Ada", born: 1988, moved_out: 2007 },
@@ -59,9 +52,8 @@ test "any family that's written down is read back with nothing dropped or change
 }
 
 test "blank lines, carriage returns, spaces around a field and a byte-order mark are ignored" {
-  plain = larch_avenue.join("\n")
-  loose = plain.replace(",", "  , ").replace(":", " :").replace("\n", " \r\n\r\n \n ")
-  expect read("\u{feff}{loose}\r\n") == read(plain)
+  loose = ada_and_jose.replace(",", "  , ").replace(":", " :").replace("\n", " \r\n\r\n \n ")
+  expect read("\u{feff}{loose}\r\n") == read(ada_and_jose)
 }
 
 test "twins stay in the file's order, and keep their own things" {
@@ -79,9 +71,9 @@ test "an address is kept as it's typed" {
 
 test "a dedication is kept as it's typed, on any line, and changes nothing else" {
   dedication = each("7", "For Mom,  with love: <A&B>", "lost: ’ !~Àſ", "Œ".repeat(60))
-  var lines = copy larch_avenue
+  var lines = usual_lines()
   lines.insert(each(0..=6), "  dedication :  {dedication} \r")
-  expect read(lines.join("\n")) == Family { ..read(larch_avenue.join("\n")), dedication }
+  expect read(lines.join("\n")) == Family { ..read(ada_and_jose), dedication }
 }
 
 test "a second dedication is to blame, even if it's the same" {
@@ -190,7 +182,7 @@ test "a damaged file is refused, or read with a child or a thing for each such l
   at: u8,
   damage: List<u8>,
 ) {
-  var lines = larch_avenue.map(text => copy text.bytes)
+  var lines = usual_lines().map(text => copy text.bytes)
   edit damaged = lines[Int(line) % lines.size]
   cut = Int(at) % damaged.size
   damaged = concat([damaged[..cut], damage, damaged[cut + 1..]])

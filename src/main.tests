@@ -1,7 +1,7 @@
 // These tests run the real main on a simulated machine.
 import server/scenarios { CommandResult, read_file, run_command, write_file }
 import ./marks
-import ./samples { ada_and_ben }
+import ./samples { ada_and_ben, ada_and_jose }
 
 fn with_tool(scene: fn()) { scenarios.run(main, autostart: false, scene) }
 
@@ -75,18 +75,9 @@ fn expect_card_says(seed: u64, file: Str, wanted: [Str]) -> List<Text> {
   words
 }
 
-const larch_avenue = """
-  address: 14 Larch Avenue
-  child: Ada, 1988, 2007
-  child: José, 1991, 2009
-  lost: Ada, sandal, 1995, pond
-  lost: José, retainer, 2003
-  lost: José, toy car, 1998, tree
-  """
-
 test "Ada and José's card says what their file says" with scenarios {
   set_time_limit(120s)
-  words = expect_card_says(7, larch_avenue, [
+  words = expect_card_says(7, ada_and_jose, [
     "14 Larch Avenue|Trampoline in service 1994–2006",
     "Ada|Moved away 2007",
     "José|Moved away 2009",
@@ -261,9 +252,9 @@ test "a dedication takes the place of one line, and all else is as it was" with 
   set_time_limit(120s)
   dedication = each("For Mom, with love.", "lí".repeat(30))
   with_tool(() => {
-    write_file("family.txt", larch_avenue)
+    write_file("family.txt", ada_and_jose)
     before = run_command("7 --family family.txt").stdout
-    write_file("family.txt", "{larch_avenue}\ndedication: {dedication}\n")
+    write_file("family.txt", "{ada_and_jose}dedication: {dedication}\n")
     expect run_command("7 --family family.txt -o present.svg") == CommandResult {}
     picture = read_file("present.svg") else panic("the card wasn't saved")
     expect picture == before.replace("Belongings are smaller than you remember.", dedication)
@@ -282,7 +273,7 @@ test "Zoë's dedication is as she typed it, in an untidy file" with scenarios {
 test "the widest dedication is whole, on the largest seed" with scenarios {
   set_time_limit(120s)
   (seed, half) = (u64.max_value(), "Œ".repeat(30))
-  file = "{larch_avenue}\ndedication: {half}{half}"
+  file = "{ada_and_jose}dedication: {half}{half}"
   _ = expect_card_says(seed, file, ["{request}|{half}|{half}|Card {seed}"])
 }
 
@@ -295,7 +286,7 @@ test "a faulty or second dedication is refused, and an unknown word is offered i
     ("", "for: Mom\n", "dedication:"),
   )
   with_tool(() => {
-    write_file("family.txt", "{before}{larch_avenue}\n{after}")
+    write_file("family.txt", "{before}{ada_and_jose}{after}")
     refusal = run_command("7 --family family.txt")
     expect refusal.exit_code == 1 and refusal.stdout == "" and refusal.stderr.contains(fault)
   })

@@ -4,7 +4,7 @@ import ./exits
 import ./flight { Arc }
 import ./marks { Mark, area_of, copies_of, nearest, only }
 import ./outlines
-import ./samples { Intruder, Sample, map_area, numbers_in }
+import ./samples { Intruder, Sample, dots_of, is_dot, map_area, numbers_in }
 import ./search
 import ./space { at }
 
@@ -51,19 +51,16 @@ fn trails(made: Plan) -> List<Trail> {
     + [Trail(made.family.still_missing, made.over_tree, stop)]
 }
 
-fn dots_of(child: Size, map: [Mark]) -> List<Pixel> {
-  color = color_of(child)
-  map.filter(mark => mark.shape is :circle and mark.fill == color).map(mark => mark.center())
-}
-
 fn is_near(pixel: Pixel, others: [Pixel], distance: F64) -> Bool {
   others.any(other => other.distance(pixel) < distance)
 }
 
 fn expect_dots_follow_flights(made: Plan, map: [Mark]) {
+  expect map.filter(is_dot).all(dot => dot.area.width() < 9.0)
+
   all = trails(made)
   for child in 0..made.hollows.size {
-    dots = dots_of(child, map)
+    dots = dots_of(child, map).map(dot => dot.center())
     flown = all.filter(trail => trail.loss.child == child).flat_map(trail => trail.pixels)
     expect dots.all(dot => is_near(dot, flown, 1.5))
     expect flown.all(pixel => is_near(pixel, dots, 15.0))
@@ -239,8 +236,7 @@ fn trespassers(made: Plan, map: [Mark], margin: F64 = 0.0) -> List<Text> {
   for owner, hollow in made.hollows {
     worn = nearest(patches_of(owner, map), project(hollow.seat.on(made.garden.mat)))
     for child, person in made.family.children {
-      dots = map.filter(mark => mark.shape is :circle and mark.fill == color_of(child))
-      touches = dots.any(
+      touches = dots_of(child, map).any(
         dot => worn.distance(dot.center()) - (dot.area.width() + dot.stroke_width) / 2.0 <= margin
       )
       if child != owner and touches { names.push(person.name) }
@@ -356,8 +352,7 @@ fn what_covers_exits(made: Plan, drawn: [Mark]) -> List<Text> {
         colors.push(mark.stroke)
       }
 
-      is_speck = mark.shape is :circle and mark.area.width() < 9.0
-      if mark.fill == "none" or is_speck or fencing.has(mark.source) { continue }
+      if mark.fill == "none" or is_dot(mark) or fencing.has(mark.source) { continue }
       if (mark.area.overlaps(arrow.area) and way_out.any(pixel => mark.surrounds(pixel)))
           or (mark.window is none and mark.surrounds(opening)) {
         colors.push(mark.fill)

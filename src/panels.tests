@@ -4,7 +4,6 @@ import ./family
 import ./fixtures
 import ./garden
 import ./marks { Mark, area_of, copies_of, only }
-import ./pictograms { color_of }
 import ./plan { Find }
 import ./samples { Sample }
 import ./search
@@ -68,7 +67,7 @@ fn expect_tree_panel(panel: [Mark], loss: Loss, finder: Parent) {
   // The dots went over the tree, and now end in it.
   for (frame, is_stopped) in [(then, false), (now, true)] {
     leaves = only(frame.filter(mark => mark.fill == fixtures.dark_leaf))
-    dots = frame.filter(mark => mark.shape is :circle and mark.fill == color_of(loss.child))
+    dots = samples.dots_of(loss.child, frame)
     expect dots.any(dot => dot.area.overlaps(leaves.area)) == is_stopped
     expect dots.any(dot => dot.area.left > leaves.area.right) != is_stopped
   }

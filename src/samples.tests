@@ -5,6 +5,7 @@ import ./dice
 import ./family { Belonging, Child, Family, Loss }
 import ./garden { Kind }
 import ./marks { Area, Mark, only }
+import ./pictograms { color_of }
 import ./plan { Plan }
 import ./search
 import ./space { Point }
@@ -51,9 +52,21 @@ pub fn Sample.panel_of(self, loss: Loss) -> List<Mark> {
   @box_saying("{owner}’s {loss.belonging.label.lower_ascii()}")
 }
 
+// On the map and in the tree's panel, the only circles in a child's color are the dots of arcs.
+pub fn is_dot(mark: Mark) -> Bool {
+  mark.shape is :circle and [0, 1, 2, 3].any(child => mark.fill == color_of(child))
+}
+
+pub fn dots_of(child: Size, drawn: [Mark]) -> List<Mark> {
+  drawn.filter(mark => is_dot(mark) and mark.fill == color_of(child))
+}
+
 pub fn numbers_in(marks: [Mark]) -> List<Mark> {
   marks.filter(mark => mark.shape is :text and mark.source.to_int() is some(1..=99))
 }
+
+// test/bytes.sh reads this file too.
+pub const ada_and_jose: Str = embed "../test/ada_and_jose.txt"
 
 pub const ada_and_ben = """
   address: 14 Larch Avenue

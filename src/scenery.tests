@@ -7,7 +7,7 @@ import ./guesses
 import ./marks { Mark, area_of, copies_of, only }
 import ./overlay
 import ./plan { Plan }
-import ./samples { Intruder, Sample, map_area }
+import ./samples { Intruder, Sample, is_dot, map_area }
 import ./search
 import ./view { project }
 
@@ -171,8 +171,6 @@ fn shares_of_places(finds: [Find], gardens: [Mark], over_map: [Mark]) -> List<F6
     share_showing(drawing, gardens[painted + drawing.size..] + printed, edges)
   })
 }
-
-fn is_dot(mark: Mark) -> Bool { mark.shape is :circle and mark.fill != svg.ink }
 
 fn expect_places_show(sample: Sample) {
   shares = shares_of_places(sample.made.finds, gardens_in(sample), sample.over_map())

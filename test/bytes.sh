@@ -13,11 +13,8 @@ for seed in 0 7 42 124 254 863 4963 5052 6803 18446744073709551615 $(seq 100 129
 done > cards
 expect_bytes 3827756493 'imagined families'
 
-printf '%s\n' 'address: 14 Larch Avenue' 'child: Ada, 1988, 2007' 'child: José, 1991, 2009' \
-  'lost: Ada, sandal, 1995, pond' 'lost: José, retainer, 2003' 'lost: José, toy car, 1998, tree' \
-  > family.txt
 for seed in 18446744073709551615 $(seq 0 18); do
-  "$PROGRAM" "$seed" --family family.txt
+  "$PROGRAM" "$seed" --family "$(dirname "$0")/ada_and_jose.txt"
 done > cards
 expect_bytes 3566227735 'Ada and José'
 
