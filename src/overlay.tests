@@ -13,15 +13,23 @@ test "the map shows what the plan says, where it says, with nothing covered" (se
   expect_true_map(Sample(seed))
 }
 
+test "the map is true on the first twelve cards" {
+  set_time_limit(120s)
+  expect_true_map(Sample(u64(each(0..12))))
+}
+
 fn expect_true_map(sample: Sample) {
   (made, map) = (sample.made, sample.over_map())
   expect_dots_follow_flights(made, map)
+  expect_dots_are_tracks(made, map)
   expect_hollows_in_their_seats(made, map)
   expect trespassers(made, map) == []
   expect_things_where_they_landed(made, map)
+  expect not sample.marks.any(mark => mark.title == made.family.still_missing.belonging.label)
   expect_numbers_match_panels(sample, map)
   expect_tree_then_and_now(made, map)
   expect_signs_at_exits(made, map)
+  expect sample.marks.count(mark => mark.says("EXIT")) == made.garden.exits.size
   expect_nothing_covered(made, map)
 }
 
@@ -65,6 +73,15 @@ fn expect_dots_follow_flights(made: Plan, map: [Mark]) {
     expect dots.all(dot => is_near(dot, flown, 1.5))
     expect flown.all(pixel => is_near(pixel, dots, 15.0))
   }
+}
+
+// What's proved of the dots is about the tracks, so the map has to have just those. A track's first
+// dot isn't drawn, since the hollow is there.
+fn expect_dots_are_tracks(made: Plan, map: [Mark]) {
+  colors = trails(made).map(trail => color_of(trail.loss.child))
+  var wanted = List<Html>()
+  for index, track in tracing.tracks(made) { wanted.push(dotted(track.dots[1..], colors[index])) }
+  expect map.filter(is_dot) == marks.read_parts(wanted)
 }
 
 // A child's color fills only their hollow, their belongings, and the star if that's theirs.

@@ -14,12 +14,25 @@ test "each panel says where its own thing landed, and shows it retrieved and the
 }
 
 fn expect_true_panels(sample: Sample) {
+  expect_panels_in_order(sample.made, Parent(sample.seed))
   for find in sample.made.finds {
     expect_find_panel(sample.panel_of(find.loss), find, Parent(sample.seed))
   }
 
   loss = sample.made.family.still_missing
   expect_tree_panel(sample.panel_of(loss), loss, Parent(sample.seed))
+}
+
+// The finds come first, then any advice, and the tree's panel is last.
+fn expect_panels_in_order(made: Plan, finder: Parent) {
+  words = draw(made, finder).map(panel => words_in(marks.read_parts([panel])))
+  expect words.size == 5 and words[4].has("whereabouts unknown")
+  expect words[3].has("At all times") == (made.finds.size < 4)
+  for index, find in made.finds {
+    expect words[index][0] == "{index + 1}"
+    expect words[index][1].starts_with("{made.family.children[find.loss.child].name}’s ")
+    expect words[index][1].ends_with(find.loss.belonging.label.lower_ascii())
+  }
 }
 
 fn words_in(panel: [Mark]) -> List<Text> {
@@ -51,6 +64,7 @@ fn expect_find_panel(panel: [Mark], find: Find, finder: Parent) {
   [retrieving, holding] = frames_in(panel)[..] else panic("a panel has two frames")
   thing: List<Html> = [pictograms.draw(find.loss)]
   expect shows_whole(retrieving, thing) and shows_whole(holding, thing)
+  expect copies_of(thing, panel).size == 2
   expect copies_of(retrieval.draw(find, finder), retrieving).size == 1
 
   // The last mark is a hand, which is under the thing.
@@ -63,6 +77,7 @@ fn expect_tree_panel(panel: [Mark], loss: Loss, finder: Parent) {
   [then, now, waiting] = frames_in(panel)[..] else panic("the tree's panel has three frames")
   expect words_in(then) == ["{loss.year}"] and words_in(now) == ["Now"]
   expect shows_whole(then, [pictograms.draw(loss)]) and shows_whole(waiting, finder.holding([]))
+  expect copies_of([pictograms.draw(loss)], panel).size == 1
 
   // The dots went over the tree, and now end in it.
   for (frame, is_stopped) in [(then, false), (now, true)] {

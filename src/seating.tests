@@ -25,6 +25,7 @@ fn expect_true_seating(sample: Sample) {
   }
 
   for child, hollow in made.hollows {
+    expect sample.marks.count(mark => mark.says(hollow.seat.label())) == 2  // the mat and the key
     expect_arrow(made, child, on_mat, seen_from_above(hollow.seat, mat))
     expect_in_key(made, child, box.filter(mark => mark.area.top > mat.area.bottom + 20.0))
   }
