@@ -22,6 +22,11 @@ test "the header gives the address, and years that span every other year of use"
   for exit in made.garden.exits { expect first <= exit.last_used <= last }
 }
 
+test "the card asks for the four fonts that its words fit in, before any other" {
+  expect svg.document(1, 1, "", [])
+    .contains("font-family='Helvetica, Arial, Liberation Sans, DejaVu Sans, sans-serif'")
+}
+
 fn Mark.is_under(self, pixel: svg.Pixel) -> Bool {
   match @shape {
     :rect => @area.distance(pixel) == 0.0
@@ -67,6 +72,19 @@ test "card 7's footer, titles and signs read cleanly in DejaVu Sans" {
   expect_words_fit(marks.read_svg(draw(7), :dejavu_sans))
 }
 
+test "the longest address is whole and clear of the title, in any letter and each font" {
+  set_time_limit(120s)
+  var owners = samples.any_family(0)
+  for letter in samples.letters() {
+    owners.address = letter.repeat(30)
+    for typeface in Typeface.all {
+      drawn = read_parts([paper_only(), header(owners)], typeface)
+      expect_words_fit(drawn)
+      expect drawn.count(mark => mark.says(owners.address)) == 1
+    }
+  }
+}
+
 // Returns the names and addresses of enough families to have met every name and street.
 fn names_and_addresses() -> (List<Text>, List<Text>) {
   var names = Set<Text>(), addresses = Set<Text>(), rng = random.new(0)
@@ -107,24 +125,6 @@ test "the words fit in each font, with the widest names, and every belonging in 
       ]
       made.family.still_missing = loss
       expect_words_fit(read_parts(panels.draw(made, Parent(7)), typeface))
-    }
-  }
-}
-
-test "the card asks for the four fonts that its words fit in, before any other" {
-  expect svg.document(1, 1, "", [])
-    .contains("font-family='Helvetica, Arial, Liberation Sans, DejaVu Sans, sans-serif'")
-}
-
-test "the longest address is whole and clear of the title, in any letter and each font" {
-  set_time_limit(120s)
-  var owners = samples.any_family(0)
-  for letter in samples.letters() {
-    owners.address = letter.repeat(30)
-    for typeface in Typeface.all {
-      drawn = read_parts([paper_only(), header(owners)], typeface)
-      expect_words_fit(drawn)
-      expect drawn.count(mark => mark.says(owners.address)) == 1
     }
   }
 }
@@ -221,7 +221,7 @@ test "a dedication of any length and any letter fits, even beside the longest nu
   for length in 1..=60 { expect_dedication_fits(seed, "Œ".repeat(length)) }
 }
 
-test "so does one with spaces anywhere, or with markup" (seed: u64) {
+test "a dedication fits with spaces anywhere, or with markup" (seed: u64) {
   var rng = random.new(seed)
   letters = dice.shuffled(edit rng, samples.letters())[..3] + [" ", "W", "Œ", "@", "m", "<", "&"]
   for length in [rng.between(0, 58), 58] {

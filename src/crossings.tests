@@ -74,22 +74,22 @@ test "no two arcs cross on paper, and just one stops short" (seed: u64) {
 }
 
 // Seed 0 once had two arcs that crossed just after they left the same hollow.
-test "nor do they on the first cards" {
+test "no two arcs cross on the first twenty cards" {
   set_time_limit(120s)
   expect_untangled(u64(each(0..20)))
 }
 
-test "nor do two arcs whose first dots are shared, and weave by a fraction of a pixel" {
+test "two arcs that share their first dots, and weave by a fraction of a pixel, don't cross" {
   set_time_limit(120s)
   expect_untangled(each(254, 4338))
 }
 
-test "nor do Cleo's, which once parted by 11 pixels and crossed near their tops" {
+test "Cleo's two arcs on card 6803 don't part and then cross near their tops" {
   set_time_limit(120s)
   expect_untangled(6803)
 }
 
-test "nor do those of a family from a file" (seed: u64) {
+test "no two arcs cross for a family from a file" (seed: u64) {
   set_time_limit(120s)
   expect_untangled(seed, samples.any_family(seed))
 }

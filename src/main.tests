@@ -57,6 +57,35 @@ test "a card that can't be saved is reported" with scenarios {
   })
 }
 
+test "a card isn't saved over the family file, however that's spelled" with scenarios {
+  set_time_limit(120s)
+  command = each(
+    "7 --family family.txt -o family.txt",
+    "7 --family family.txt -o ./family.txt",
+    "--out cards/../family.txt --family ./family.txt",
+  )
+  with_tool(() => {
+    write_file("family.txt", ada_and_ben)
+    write_file("card.svg", "an old card\n")
+    write_file("cards/old.svg", "an old card\n")
+    refusal = run_command(command)
+    expect refusal.exit_code == 1 and refusal.stdout == ""
+    expect refusal.stderr.contains("family file") and refusal.stderr.count("\n") == 1
+    expect read_file("family.txt") == ada_and_ben and read_file("card.svg") == "an old card\n"
+  })
+}
+
+test "a card replaces any file but the family file, even a copy of that" with scenarios {
+  set_time_limit(120s)
+  with_tool(() => {
+    write_file("family.txt", ada_and_ben)
+    write_file("card.svg", each("an old card\n", ada_and_ben))
+    expect run_command("7 --family family.txt -o card.svg") == CommandResult {}
+    expect read_file("card.svg") == card.draw(7, family_file.read(ada_and_ben))
+    expect read_file("family.txt") == ada_and_ben
+  })
+}
+
 // Saves this family's card, expects it to have each of these sets of words, and returns all of its
 // words in order.
 fn expect_card_says(seed: u64, file: Str, wanted: [Str]) -> List<Text> {
@@ -89,7 +118,7 @@ test "Ada and José's card says what their file says" with scenarios {
   expect landing.ends_with(", 2003") and not landing.contains("pond")
 }
 
-test "so does an only child's, from an untidy file" with scenarios {
+test "an only child's card says what her untidy file says" with scenarios {
   set_time_limit(120s)
   file = "lost:  Zoë , Toy Rabbit , 2008 , TULIPS\r\n\r\nlost: Zoë, house key, 2026, tree\r\n"
     + "child: Zoë, 2005, 2026\r\naddress: Flat 2, Smith & Sons <rear>"
@@ -159,6 +188,37 @@ test "twins whose names differ only in a capital are listed in the file's order"
   expect words.filter(word => word.lower_ascii() == "sam") == ["sam", "Sam"]
 }
 
+const request = "Please do not remove this card from the yard."
+
+test "a dedication takes the place of one line, and all else is as it was" with scenarios {
+  set_time_limit(120s)
+  dedication = each("For Mom, with love.", "lí".repeat(30))
+  with_tool(() => {
+    write_file("family.txt", ada_and_jose)
+    before = run_command("7 --family family.txt").stdout
+    write_file("family.txt", "{ada_and_jose}dedication: {dedication}\n")
+    expect run_command("7 --family family.txt -o present.svg") == CommandResult {}
+    picture = read_file("present.svg") else panic("the card wasn't saved")
+    expect picture == before.replace("Belongings are smaller than you remember.", dedication)
+    expect picture.contains(">{dedication}<")
+  })
+}
+
+test "Zoë's dedication is as she typed it, in an untidy file" with scenarios {
+  set_time_limit(120s)
+  file = "  dedication :  À Mémé & Pop: <3, Zoë \r\n\r\naddress: 2 Plover Lane\r\n"
+    + "child: Zoë, 1995, 2014\r\nlost: Zoë, toy rabbit, 2001, tulips\r\n"
+    + "lost: Zoë, house key, 2008, tree"
+  _ = expect_card_says(42, file, ["{request}|À Mémé & Pop: <3, Zoë|Card 42"])
+}
+
+test "the widest dedication is whole, on the largest seed" with scenarios {
+  set_time_limit(120s)
+  (seed, half) = (u64.max_value(), "Œ".repeat(30))
+  file = "{ada_and_jose}dedication: {half}{half}"
+  _ = expect_card_says(seed, file, ["{request}|{half}|{half}|Card {seed}"])
+}
+
 test "a file with a fault is refused, and nothing is printed or saved" with scenarios {
   (lost, fault) = each(
     (
@@ -188,6 +248,21 @@ test "a file with a fault is refused, and nothing is printed or saved" with scen
       expect refusal.exit_code == 1 and refusal.stdout == "" and read_file("ours.svg") is none
       expect refusal.stderr.contains(fault) and refusal.stderr.count("\n") == 1
     }
+  })
+}
+
+test "a faulty or second dedication is refused, and an unknown word is offered it" with scenarios {
+  (before, after, fault) = each(
+    ("", "dedication: {"lí".repeat(30)}l\n", "line 7: the dedication has to have 1 to 60"),
+    ("\ndedication:  \n", "", "line 2: the dedication has to have 1 to 60"),
+    ("dedication: For Mom\n", "dedication: For Dad\n", "line 8: there's already a dedication"),
+    ("", "dedication: For Mom ♥\n", "line 7: the dedication has a character"),
+    ("", "for: Mom\n", "dedication:"),
+  )
+  with_tool(() => {
+    write_file("family.txt", "{before}{ada_and_jose}{after}")
+    refusal = run_command("7 --family family.txt")
+    expect refusal.exit_code == 1 and refusal.stdout == "" and refusal.stderr.contains(fault)
   })
 }
 
@@ -243,80 +318,5 @@ test "a faulty file is left as it was, and saving over it is the first fault" wi
     refusal = run_command("7 --family family.txt -o {out}")
     expect refusal.exit_code == 1 and refusal.stdout == "" and refusal.stderr.contains(fault)
     expect read_file("family.txt") == file and read_file("card.svg") is none
-  })
-}
-
-const request = "Please do not remove this card from the yard."
-
-test "a dedication takes the place of one line, and all else is as it was" with scenarios {
-  set_time_limit(120s)
-  dedication = each("For Mom, with love.", "lí".repeat(30))
-  with_tool(() => {
-    write_file("family.txt", ada_and_jose)
-    before = run_command("7 --family family.txt").stdout
-    write_file("family.txt", "{ada_and_jose}dedication: {dedication}\n")
-    expect run_command("7 --family family.txt -o present.svg") == CommandResult {}
-    picture = read_file("present.svg") else panic("the card wasn't saved")
-    expect picture == before.replace("Belongings are smaller than you remember.", dedication)
-    expect picture.contains(">{dedication}<")
-  })
-}
-
-test "Zoë's dedication is as she typed it, in an untidy file" with scenarios {
-  set_time_limit(120s)
-  file = "  dedication :  À Mémé & Pop: <3, Zoë \r\n\r\naddress: 2 Plover Lane\r\n"
-    + "child: Zoë, 1995, 2014\r\nlost: Zoë, toy rabbit, 2001, tulips\r\n"
-    + "lost: Zoë, house key, 2008, tree"
-  _ = expect_card_says(42, file, ["{request}|À Mémé & Pop: <3, Zoë|Card 42"])
-}
-
-test "the widest dedication is whole, on the largest seed" with scenarios {
-  set_time_limit(120s)
-  (seed, half) = (u64.max_value(), "Œ".repeat(30))
-  file = "{ada_and_jose}dedication: {half}{half}"
-  _ = expect_card_says(seed, file, ["{request}|{half}|{half}|Card {seed}"])
-}
-
-test "a faulty or second dedication is refused, and an unknown word is offered it" with scenarios {
-  (before, after, fault) = each(
-    ("", "dedication: {"lí".repeat(30)}l\n", "line 7: the dedication has to have 1 to 60"),
-    ("\ndedication:  \n", "", "line 2: the dedication has to have 1 to 60"),
-    ("dedication: For Mom\n", "dedication: For Dad\n", "line 8: there's already a dedication"),
-    ("", "dedication: For Mom ♥\n", "line 7: the dedication has a character"),
-    ("", "for: Mom\n", "dedication:"),
-  )
-  with_tool(() => {
-    write_file("family.txt", "{before}{ada_and_jose}{after}")
-    refusal = run_command("7 --family family.txt")
-    expect refusal.exit_code == 1 and refusal.stdout == "" and refusal.stderr.contains(fault)
-  })
-}
-
-test "a card isn't saved over the family file, however that's spelled" with scenarios {
-  set_time_limit(120s)
-  command = each(
-    "7 --family family.txt -o family.txt",
-    "7 --family family.txt -o ./family.txt",
-    "--out cards/../family.txt --family ./family.txt",
-  )
-  with_tool(() => {
-    write_file("family.txt", ada_and_ben)
-    write_file("card.svg", "an old card\n")
-    write_file("cards/old.svg", "an old card\n")
-    refusal = run_command(command)
-    expect refusal.exit_code == 1 and refusal.stdout == ""
-    expect refusal.stderr.contains("family file") and refusal.stderr.count("\n") == 1
-    expect read_file("family.txt") == ada_and_ben and read_file("card.svg") == "an old card\n"
-  })
-}
-
-test "any other file is replaced, even a copy of the family file" with scenarios {
-  set_time_limit(120s)
-  with_tool(() => {
-    write_file("family.txt", ada_and_ben)
-    write_file("card.svg", each("an old card\n", ada_and_ben))
-    expect run_command("7 --family family.txt -o card.svg") == CommandResult {}
-    expect read_file("card.svg") == card.draw(7, family_file.read(ada_and_ben))
-    expect read_file("family.txt") == ada_and_ben
   })
 }

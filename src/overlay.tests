@@ -18,6 +18,18 @@ test "the map is true on the first twelve cards" {
   expect_true_map(Sample(u64(each(0..12))))
 }
 
+test "the map shows what the plan says for a family from a file" (seed: u64) {
+  set_time_limit(120s)
+  sample = Sample(seed, samples.any_family(seed))
+  expect_true_map(sample)
+  expect what_covers_exits(sample.made, sample.marks) == []
+}
+
+test "a label that's right beside a recorder doesn't cover its end" {
+  set_time_limit(120s)
+  expect_true_map(Sample(4139))
+}
+
 fn expect_true_map(sample: Sample) {
   (made, map) = (sample.made, sample.over_map())
   expect_dots_follow_flights(made, map)
@@ -287,11 +299,6 @@ test "wherever a hollow is, the map is refused if a dot touches it, and kept if 
   }
 }
 
-test "a label that's right beside a recorder doesn't cover its end" {
-  set_time_limit(120s)
-  expect_true_map(Sample(4139))
-}
-
 test "every belonging, lost in any year, is drawn within the square that labels keep off" {
   spot = at(500, 500)
   patch = labels.resting_on(project(spot))
@@ -315,7 +322,7 @@ test "whatever is moved near an exit, a map that's accepted still shows it" (see
   expect_exits_survive_crowding(seed)
 }
 
-test "that holds for a pond, which has no height" {
+test "a pond that's moved near an exit doesn't cover it, though it has no height" {
   set_time_limit(120s)
   expect_exits_survive_crowding(33004)
 }
@@ -378,11 +385,4 @@ fn what_covers_exits(made: Plan, drawn: [Mark]) -> List<Text> {
   }
 
   colors
-}
-
-test "the map is as true for a family from a file, and its exits show" (seed: u64) {
-  set_time_limit(120s)
-  sample = Sample(seed, samples.any_family(seed))
-  expect_true_map(sample)
-  expect what_covers_exits(sample.made, sample.marks) == []
 }

@@ -13,6 +13,16 @@ test "each panel says where its own thing landed, and shows it retrieved and the
   expect_true_panels(Sample(u64(each(0..12))))
 }
 
+test "the panels are true for a family from a file, even with titles on two lines" (seed: u64) {
+  set_time_limit(120s)
+  var owners = samples.any_family(seed)
+  if seed % 2 == 0 {
+    for edit child in owners.children { child.name += "ŒŒŒŒŒŒŒŒ" }
+  }
+
+  expect_true_panels(Sample(seed, owners))
+}
+
 fn expect_true_panels(sample: Sample) {
   expect_panels_in_order(sample.made, Parent(sample.seed))
   for find in sample.made.finds {
@@ -123,14 +133,4 @@ test "no imagined name is wide enough to change the size of a title, or to need 
       }
     }
   }
-}
-
-test "the panels are true for a family from a file, even with titles on two lines" (seed: u64) {
-  set_time_limit(120s)
-  var owners = samples.any_family(seed)
-  if seed % 2 == 0 {
-    for edit child in owners.children { child.name += "ŒŒŒŒŒŒŒŒ" }
-  }
-
-  expect_true_panels(Sample(seed, owners))
 }

@@ -30,6 +30,11 @@ test "the gardens are drawn as planned, under the arcs' ends and the exits" {
   expect_true_gardens(Sample(u64(each(0..12))))
 }
 
+test "the gardens are drawn as planned for a family from a file" (seed: u64) {
+  set_time_limit(120s)
+  expect_true_gardens(Sample(seed, samples.any_family(seed)))
+}
+
 fn expect_true_gardens(sample: Sample) {
   (made, gardens) = (sample.made, gardens_in(sample))
   expect_nearer_things_in_front(made.garden, gardens)
@@ -152,11 +157,6 @@ fn share_showing(drawing: [Mark], in_front: [Mark], edges: [Mark] = []) -> F64 {
   F64(showing) / F64(pixels.size)
 }
 
-test "the gardens are drawn as planned for a family from a file" (seed: u64) {
-  set_time_limit(120s)
-  expect_true_gardens(Sample(seed, samples.any_family(seed)))
-}
-
 // How much of its place shows, for each lost thing that isn't in a gutter.
 fn shares_of_places(finds: [Find], gardens: [Mark], over_map: [Mark]) -> List<F64> {
   finds.filter(find => find.place.kind is not :gutter).map(find => {
@@ -177,7 +177,7 @@ fn expect_places_show(sample: Sample) {
   expect shares.filter(share => share <= 0.45) == []
 }
 
-test "the barrel, doghouse, tulips and hedge that were hidden now show, for the same families" {
+test "a seed whose first map hides a place keeps its family, and gets one that shows it" {
   set_time_limit(120s)
   sample = Sample(each(104590, 631, 1410, 2466))
   var rng = random.new(sample.seed)
@@ -185,7 +185,7 @@ test "the barrel, doghouse, tulips and hedge that were hidden now show, for the 
   expect_places_show(sample)
 }
 
-test "so does the rain barrel that Ben's mitten is known to be in" {
+test "the rain barrel that Ben's mitten is known to be in shows on card 8932" {
   set_time_limit(120s)
   sample = Sample(8932, family_file.read(samples.ada_and_ben))
   expect Set.of(sample.made.finds.map(find => (find.loss.belonging, find.place.kind)))

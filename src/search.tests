@@ -58,6 +58,29 @@ test "real stones reach the lost things, apart from the one that the tree stops"
   expect_real_flights(plan_for(seed))
 }
 
+test "any family's things are in their places, by real flights that can be seen" (seed: u64) {
+  set_time_limit(120s)
+  owners = samples.any_family(seed)
+  made = plan_for(seed, owners)
+  expect made.family == owners
+  expect_real_flights(made)
+  expect made.finds.all(find => find.loss.place is none or find.loss.place == find.place.kind)
+  expect sight.is_open(made.garden)
+    and tracing.tracks(made).all(track => sight.is_in_view(track, made.garden))
+
+  // No two things are in the same kind of place, and no furniture is there twice or on another's
+  // ground.
+  expect Set.of(made.finds.map(find => find.place.kind)).size == made.finds.size
+  fixtures = made.garden.fixtures
+  for index, fixture in fixtures {
+    expect not fixture.block.overlaps(made.garden.tree.block())
+    for other in fixtures[..index] {
+      expect not other.block.overlaps(fixture.block)
+      expect other.kind != fixture.kind or not fixture.kind.stands_free()
+    }
+  }
+}
+
 fn expect_real_flights(made: Plan) {
   tree = made.garden.tree
   for find in made.finds {
@@ -77,7 +100,7 @@ fn expect_real_flights(made: Plan) {
   for loss in made.family.losses { expect made.finds.any(find => find.loss == loss) }
 }
 
-test "the seeds that once had an arc just under 45 degrees don't any more" {
+test "no arc comes down at just under 45 degrees on cards 872 and 3223" {
   set_time_limit(120s)
   for find in plan_for(each(872, 3223)).finds {
     Arc { from, to, rise } = find.arc
@@ -149,27 +172,4 @@ test "the final check refuses a plan with any one flaw" {
   }
 
   expect not made.is_sound()
-}
-
-test "any family's things are in their places, by real flights that can be seen" (seed: u64) {
-  set_time_limit(120s)
-  owners = samples.any_family(seed)
-  made = plan_for(seed, owners)
-  expect made.family == owners
-  expect_real_flights(made)
-  expect made.finds.all(find => find.loss.place is none or find.loss.place == find.place.kind)
-  expect sight.is_open(made.garden)
-    and tracing.tracks(made).all(track => sight.is_in_view(track, made.garden))
-
-  // No two things are in the same kind of place, and no furniture is there twice or on another's
-  // ground.
-  expect Set.of(made.finds.map(find => find.place.kind)).size == made.finds.size
-  fixtures = made.garden.fixtures
-  for index, fixture in fixtures {
-    expect not fixture.block.overlaps(made.garden.tree.block())
-    for other in fixtures[..index] {
-      expect not other.block.overlaps(fixture.block)
-      expect other.kind != fixture.kind or not fixture.kind.stands_free()
-    }
-  }
 }

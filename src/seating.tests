@@ -9,6 +9,11 @@ test "the seating plan has each child in their seat, with an arrow along their a
   expect_true_seating(Sample(u64(each(0..12))))
 }
 
+test "the seating plan is true for a family from a file" (seed: u64) {
+  set_time_limit(120s)
+  expect_true_seating(Sample(seed, samples.any_family(seed)))
+}
+
 fn expect_true_seating(sample: Sample) {
   (made, box) = (sample.made, sample.box_saying("HOUSE"))
   mat = only(box.filter(mark => mark.shape is :circle and mark.fill == fixtures.mat))
@@ -108,9 +113,4 @@ test "only an only child's key mentions the other seats" {
   made.hollows.truncate(each(1, 2))
   expect marks.read_parts(draw(made)).any(mark => mark.says("The other seats were for guests."))
     == (made.hollows.size == 1)
-}
-
-test "the seating plan is true for a family from a file" (seed: u64) {
-  set_time_limit(120s)
-  expect_true_seating(Sample(seed, samples.any_family(seed)))
 }

@@ -16,9 +16,14 @@ test "hail strikes every hollow, is plain to see and covers nothing, on some cho
   expect_true_hail(Sample(each(7, 42, 124, 254, 4963, 5052, 6803, 0, 1, 2)))
 }
 
-test "and so it does on any card" (seed: u64) {
+test "hail strikes every hollow, is plain to see and covers nothing, on any card" (seed: u64) {
   set_time_limit(120s)
   expect_true_hail(Sample(seed))
+}
+
+test "hail strikes every hollow and covers nothing for a family from a file" (seed: u64) {
+  set_time_limit(120s)
+  expect_true_hail(Sample(seed, samples.any_family(seed)))
 }
 
 fn expect_true_hail(sample: Sample) {
@@ -90,9 +95,4 @@ fn expect_nothing_under_hail(drawn: [Mark]) {
   for mark in drawn.filter(is_hail) {
     expect precious.filter(other => touches(mark, other)).map(other => other.fill) == []
   }
-}
-
-test "hail does all of that for a family from a file" (seed: u64) {
-  set_time_limit(120s)
-  expect_true_hail(Sample(seed, samples.any_family(seed)))
 }
