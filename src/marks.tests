@@ -397,6 +397,16 @@ pub fn copies_of(parts: [Html], marks: [Mark]) -> List<List<Mark>> {
   found
 }
 
+// Finds a drawing, which has to be just where its own points say.
+pub fn unmoved(drawing: Html, marks: [Mark]) -> List<Mark> {
+  wanted = read_parts([drawing])
+  only(copies_of([drawing], marks).filter(found => found[0].points == wanted[0].points))
+}
+
+pub fn is_among(drawing: [Mark], marks: [Mark]) -> Bool {
+  marks.any(mark => mark.points == drawing[0].points)
+}
+
 pub fn only<T: Copy>(items: [T]) -> T {
   [item] = items else panic("expected one, and found {items.size}")
   item

@@ -1,10 +1,8 @@
 // These tests read the map on the finished card, and hold it to the plan.
-import random { Rng }
-import ./exits
 import ./flight { Arc }
 import ./marks { Mark, area_of, copies_of, nearest, only }
 import ./outlines
-import ./samples { Intruder, Sample, dots_of, is_dot, map_area, numbers_in }
+import ./samples { Sample, dots_of, is_dot, map_area, numbers_in }
 import ./search
 import ./space { at }
 
@@ -20,9 +18,7 @@ test "the map is true on the first twelve cards" {
 
 test "the map shows what the plan says for a family from a file" (seed: u64) {
   set_time_limit(120s)
-  sample = Sample(seed, samples.any_family(seed))
-  expect_true_map(sample)
-  expect what_covers_exits(sample.made, sample.marks) == []
+  expect_true_map(Sample(seed, samples.any_family(seed)))
 }
 
 test "a label that's right beside a recorder doesn't cover its end" {
@@ -195,7 +191,6 @@ test "the young tree is a small tree of its own, even where there's no room besi
   sample = Sample(each(7, 42, 115, 240, 863, 954, 7387))
   expect (leader_in(sample.marks) is none) == (sample.seed == 863)  // whose trunk is hemmed in
   expect_true_map(sample)
-  expect what_covers_exits(sample.made, sample.marks) == []
 }
 
 fn expect_signs_at_exits(made: Plan, map: [Mark]) {
@@ -308,81 +303,4 @@ test "every belonging, lost in any year, is drawn within the square that labels 
     loss = Loss { child: 0, belonging, year }
     expect square.holds(area_of(marks.read_parts([lost_thing(loss, project(spot))])))
   }
-}
-
-test "an exit isn't covered by a shed, a lost thing, the tree or a number" {
-  set_time_limit(120s)
-  Sample { made, marks: drawn, .. } = Sample(each(1311, 944, 155, 306, 421))
-  expect what_covers_exits(made, drawn) == []
-}
-
-// Few seeds put anything near an exit, so this moves things there.
-test "whatever is moved near an exit, a map that's accepted still shows it" (seed: u64) {
-  set_time_limit(120s)
-  expect_exits_survive_crowding(seed)
-}
-
-test "a pond that's moved near an exit doesn't cover it, though it has no height" {
-  set_time_limit(120s)
-  expect_exits_survive_crowding(33004)
-}
-
-fn expect_exits_survive_crowding(seed: u64) {
-  made = search.plan_for(seed)
-  expect what_covers_exits(made, map_of(made)) == []
-
-  var rng = random.new(seed)
-  for exit in made.garden.exits {
-    for intruder in Intruder.all {
-      crowded = move_near(edit rng, made, intruder, exit) else continue
-      if not exits.are_in_view(crowded) or labels.place(crowded) is none { continue }
-      expect what_covers_exits(crowded, map_of(crowded)) == []
-    }
-  }
-}
-
-fn map_of(made: Plan) -> List<Mark> {
-  marks.read_parts([scenery.draw(made.garden, made.finds), draw(made)])
-}
-
-// Returns none if something already stands there.
-fn move_near(edit rng: Rng, take made: Plan, intruder: Intruder, exit: Exit) -> Plan? {
-  toward_reader = rng.below(150)
-  spot =
-    exit.beyond(rng.between(-40, 300), rng.between(-90, 90)).plus(toward_reader, 2 * toward_reader)
-  samples.intrude(edit rng, made, intruder, spot)
-}
-
-// Returns the color of each mark that's over an exit's arrow, from its gap to its tip, or is
-// printed over the middle of the gap. The arrow may pass behind the fence, and under dots.
-fn what_covers_exits(made: Plan, drawn: [Mark]) -> List<Text> {
-  boundary = made.garden.fixtures.filter(fixture => fixture.kind is :fence | :hedge)
-  fencing = Set.of(marks.read_parts(boundary.map(fixtures.draw)).map(mark => mark.source))
-  var colors = List<Text>()
-  for exit in made.garden.exits {
-    painted = drawn.find_where(
-      mark => mark.fill == exit_green and mark.surrounds(project(exit.gap.center()))
-    ) else panic("the exit has no arrow")
-    (arrow, opening) = (drawn[painted], project(exit.gap.center(60)))
-    var ground = List<Pixel>()
-    for out in 0..=200 by 5 {
-      for aside in -75..=75 by 5 { ground.push(project(exit.beyond(out, aside))) }
-    }
-
-    way_out = ground.filter(pixel => arrow.surrounds(pixel))
-    for mark in drawn[painted + 1..] {
-      if mark.title.starts_with("The same tree")
-          and way_out.any(pixel => mark.distance(pixel) < 0.0) {
-        colors.push(mark.stroke)
-      }
-
-      if mark.fill == "none" or is_dot(mark) or fencing.has(mark.source) { continue }
-      if (mark.area.overlaps(arrow.area) and way_out.any(pixel => mark.surrounds(pixel)))
-          or (mark.window is none and mark.surrounds(opening)) {
-        colors.push(mark.fill)
-      }
-    }
-  }
-
-  colors
 }

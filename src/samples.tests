@@ -9,7 +9,7 @@ import ./pictograms { color_of }
 import ./plan { Plan }
 import ./search
 import ./space { Point }
-import ./svg { white }
+import ./svg { Pixel, white }
 import ./view
 
 pub data Sample { seed: u64, made: Plan, marks: List<Mark> }
@@ -27,6 +27,10 @@ pub const map_area = Area {
 
 // The card's own paper, and the map's sky and frame.
 fn is_backdrop(mark: Mark) -> Bool { mark.area.widened(1.0).holds(map_area) }
+
+pub fn Sample.gardens(self) -> List<Mark> {
+  @marks.filter(mark => mark.window is some(window) and window.overlaps(map_area))
+}
 
 // What's printed over the gardens, which are themselves drawn in a window.
 pub fn Sample.over_map(self) -> List<Mark> {
@@ -63,6 +67,32 @@ pub fn dots_of(child: Size, drawn: [Mark]) -> List<Mark> {
 
 pub fn numbers_in(marks: [Mark]) -> List<Mark> {
   marks.filter(mark => mark.shape is :text and mark.source.to_int() is some(1..=99))
+}
+
+fn is_painted(pixel: Pixel, drawn: [Mark]) -> Bool {
+  drawn.any(mark => mark.fill != "none" and mark.surrounds(pixel))
+}
+
+// How much of the drawing is on the map, and under neither the fill of what's in front nor any
+// paint of the `edges`.
+pub fn share_showing(drawing: [Mark], in_front: [Mark], edges: [Mark] = []) -> F64 {
+  area = marks.area_of(drawing)
+  covers = in_front.filter(mark => mark.area.overlaps(area))
+  pixels = List
+    .filled_by(900, step => {
+      (across, down) = ((F64(step % 30) + 0.5) / 30.0, (F64(step / 30) + 0.5) / 30.0)
+      svg.xy(area.left + area.width() * across, area.top + area.height() * down)
+    })
+    .filter(pixel => is_painted(pixel, drawing))
+
+  near = edges.filter(mark => mark.area.widened(mark.stroke_width).overlaps(area))
+  showing = pixels.count(pixel => {
+    map_area.distance(pixel) == 0.0
+      and not is_painted(pixel, covers)
+      and near.all(mark => mark.distance(pixel) > 0.0)
+  })
+
+  F64(showing) / F64(pixels.size)
 }
 
 // test/bytes.sh reads this file too.
