@@ -1,9 +1,10 @@
 import random
 import ./dice
 import ./garden { Kind }
-import ./marks { Mark, Typeface, only, read_parts }
+import ./marks { Mark, only, read_parts }
 import ./plan
 import ./samples { Sample }
+import ./typefaces { Typeface }
 
 test "no number on a card is NaN" {
   set_time_limit(120s)

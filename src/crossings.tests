@@ -1,7 +1,7 @@
 import random
 import ./family { Family }
 import ./flight
-import ./marks
+import ./geometry
 import ./samples
 import ./search
 import ./view { project }
@@ -34,7 +34,7 @@ test "lines cross even if it's at a dot that they share" {
 // Two arcs from one hollow may weave as they set out. This returns the dots from the first that's
 // more than a pixel off the other line.
 fn once_parted(dots: [Pixel], other: [Pixel]) -> List<Pixel> {
-  parting = dots.find_where(dot => marks.distance_to_line(dot, other) > 1.0) else dots.size
+  parting = dots.find_where(dot => geometry.distance_to_line(dot, other) > 1.0) else dots.size
   copy dots[parting..]
 }
 

@@ -1,6 +1,7 @@
 // An arc is only known to clear a thing's block, so the drawing mustn't be any larger.
 import random
 import ./family
+import ./geometry
 import ./marks { area_of, read_parts }
 
 fn corners(block: Block) -> List<Pixel> {
@@ -37,7 +38,7 @@ fn expect_fits(drawing: Html, block: Block) {
   expect overhang(drawing, block) <= 0.02
 
   // Something round fills least, at about 0.7 each way, and a gutter is mostly the air under it.
-  (drawn, room) = (area_of(read_parts([drawing])), marks.around(corners(block)))
+  (drawn, room) = (area_of(read_parts([drawing])), geometry.around(corners(block)))
   expect drawn.width() > 0.65 * room.width() and drawn.height() > 0.55 * room.height()
 }
 

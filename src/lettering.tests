@@ -1,6 +1,7 @@
-import ./marks { Typeface, only, read_parts }
+import ./marks { only, read_parts }
 import ./samples
 import ./svg { Font, xy }
+import ./typefaces { Typeface }
 
 test "each letter gets the room that it takes in the widest font, and little more" {
   is_bold = each(false, true)

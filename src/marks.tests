@@ -2,51 +2,10 @@
 // panics at a tag or an attribute that it doesn't know, since that might move or hide something.
 import markup
 import scan
+import ./geometry { Area, around, box, distance_to_line }
 import ./outlines
 import ./svg { Pixel, xy }
-
-pub data Area { left: F64, top: F64, right: F64, bottom: F64 }
-
-pub fn around(points: [Pixel]) -> Area {
-  var area = Area { left: points[0].x, top: points[0].y, right: points[0].x, bottom: points[0].y }
-  for point in points {
-    (area.left, area.right) = (min(area.left, point.x), max(area.right, point.x))
-    (area.top, area.bottom) = (min(area.top, point.y), max(area.bottom, point.y))
-  }
-
-  area
-}
-
-pub fn Area.center(self) -> Pixel { xy((@left + @right) / 2.0, (@top + @bottom) / 2.0) }
-
-pub fn Area.width(self) -> F64 { @right - @left }
-
-pub fn Area.height(self) -> F64 { @bottom - @top }
-
-pub fn Area.widened(self, by: F64) -> Area {
-  Area { left: @left - by, top: @top - by, right: @right + by, bottom: @bottom + by }
-}
-
-// This is 0 for a pixel that's inside.
-pub fn Area.distance(self, pixel: Pixel) -> F64 {
-  pixel.distance(xy(pixel.x.clamp(@left, @right), pixel.y.clamp(@top, @bottom)))
-}
-
-pub fn Area.holds(self, other: Area) -> Bool {
-  @left <= other.left and other.right <= @right and @top <= other.top and other.bottom <= @bottom
-}
-
-pub fn Area.overlaps(self, other: Area) -> Bool {
-  @left < other.right and other.left < @right and @top < other.bottom and other.top < @bottom
-}
-
-// The font that a reader's machine sets the words in. Arial and Liberation Sans are as wide as
-// Helvetica. `ascent` is the height of a tall letter, and `tailed` has those that go below the
-// line.
-pub table Typeface | ascent: F64 | tailed: Str {
-  helvetica        | 0.74        | "gjpqyQ,;()[]\{}|_@$"
-  dejavu_sans      | 0.76        | "gjpqyJQ,;()[]\{}|_@$/\\"
-}
+import ./typefaces { Typeface }
 
 pub type Shape = path | rect | circle | text
 
@@ -68,36 +27,9 @@ pub fn Mark.center(self) -> Pixel { @area.center() }
 
 pub fn Mark.says(self, words: Str) -> Bool { @shape is :text and @source == words }
 
-// Whether the pixel is inside the mark's edge, which it is if a ray from it crosses that an odd
-// number of times.
+// Whether the pixel is inside the mark's edge.
 pub fn Mark.surrounds(self, pixel: Pixel) -> Bool {
-  if @area.distance(pixel) > 0.0 { return false }
-
-  var is_inside = false
-  for index, from in @points {
-    to = @points[(index + 1) % @points.size]
-    if (from.y > pixel.y) != (to.y > pixel.y)
-        and pixel.x < from.x + (to.x - from.x) * (pixel.y - from.y) / (to.y - from.y) {
-      is_inside = not is_inside
-    }
-  }
-
-  is_inside
-}
-
-// How far the pixel is from the nearest point of a line with corners.
-pub fn distance_to_line(pixel: Pixel, line: [Pixel]) -> F64 {
-  var least = pixel.distance(line[0])
-  for index in 1..line.size {
-    (from, to) = (line[index - 1], line[index])
-    if from == to { continue }
-
-    along = (pixel.x - from.x) * (to.x - from.x) + (pixel.y - from.y) * (to.y - from.y)
-    share = (along / from.distance(to).powi(2)).clamp(0.0, 1.0)
-    least = min(least, pixel.distance(outlines.between(from, to, share)))
-  }
-
-  least
+  @area.distance(pixel) == 0.0 and geometry.is_in_polygon(pixel, @points)
 }
 
 // How far the pixel is from the mark's paint, counting its outline. This is 0 or less on it.
@@ -160,10 +92,6 @@ fn Tag.shown(self, written: Str) -> Text {
 
 fn Tag.corners(self) -> List<Pixel> {
   box(xy(@number("x"), @number("y")), @number("width"), @number("height"))
-}
-
-fn box(corner: Pixel, width: F64, height: F64) -> List<Pixel> {
-  [corner, corner.plus(width, 0.0), corner.plus(width, height), corner.plus(0.0, height)]
 }
 
 fn Frame.inside(self, tag: Tag) -> Frame {
@@ -248,25 +176,7 @@ fn Frame.mark(self, tag: Tag, words: Str, typeface: Typeface) -> Mark? {
 
 fn text_corners(tag: Tag, words: Str, typeface: Typeface) -> List<Pixel> {
   size = tag.number("font-size")
-  is_bold = tag.text("font-weight") == "700"
-  widths = match typeface {
-    :helvetica => if is_bold { bold_widths } else { plain_widths }
-    :dejavu_sans => if is_bold { dejavu_bold_widths } else { dejavu_plain_widths }
-  }
-
-  accented = match typeface {
-    :helvetica => if is_bold { accented_widths } else { plain_accented_widths }
-    :dejavu_sans => if is_bold { dejavu_accented_widths } else { dejavu_plain_accented_widths }
-  }
-
-  width = size / 1000.0 * F64(words.char_list().sum(letter => match letter {
-    ' '..='~' => widths[Int(letter) - 32]
-    '’' => widths[95]
-    '–' => widths[96]
-    'À'..='ſ' => accented[Int(letter) - 0xc0]
-    else => panic("the width of {letter} isn't known")
-  }))
-
+  width = size / 1000.0 * F64(typeface.width(words, is_bold: tag.text("font-weight") == "700"))
   before = match tag.text("text-anchor") {
     "start" => 0.0
     "middle" => width / 2.0
@@ -274,111 +184,9 @@ fn text_corners(tag: Tag, words: Str, typeface: Typeface) -> List<Pixel> {
     else => panic("a text has no anchor")
   }
 
-  // Any accent is taken to reach as high as the ring of a Ů, and as low as the comma of a Ģ.
-  (ascent, tail) = if words.char_list().any(letter => letter is 'À'..='ſ') {
-    (0.97, 0.24)
-  } else {
-    (typeface.ascent, if words.bytes.any(byte => typeface.tailed.has(byte)) { 0.22 } else { 0.0 })
-  }
-
+  (ascent, tail) = typeface.reach(words)
   box(xy(tag.number("x") - before, tag.number("y") - ascent * size), width, (ascent + tail) * size)
 }
-
-// Helvetica's widths and then DejaVu Sans's, in thousandths of the font's size. They're for ASCII
-// from the space on, and then the apostrophe and the dash.
-const plain_widths = [
-  278, 278, 355, 556, 556, 889, 667, 191, 333, 333, 389, 584, 278, 333, 278, 278, 556, 556, 556,
-  556, 556, 556, 556, 556, 556, 556, 278, 278, 584, 584, 584, 556, 1015, 667, 667, 722, 722, 667,
-  611, 778, 722, 278, 500, 667, 556, 833, 722, 778, 667, 778, 722, 667, 611, 722, 667, 944, 667,
-  667, 611, 278, 278, 278, 469, 556, 333, 556, 556, 500, 556, 556, 278, 556, 556, 222, 222, 500,
-  222, 833, 556, 556, 556, 556, 333, 500, 278, 556, 500, 722, 500, 500, 500, 334, 260, 334, 584,
-  222, 556,
-]
-
-const bold_widths = [
-  278, 333, 474, 556, 556, 889, 722, 238, 333, 333, 389, 584, 278, 333, 278, 278, 556, 556, 556,
-  556, 556, 556, 556, 556, 556, 556, 333, 333, 584, 584, 584, 611, 975, 722, 722, 722, 722, 667,
-  611, 778, 722, 278, 556, 722, 611, 833, 722, 778, 667, 778, 722, 667, 611, 722, 667, 944, 667,
-  667, 611, 333, 278, 333, 584, 556, 333, 556, 611, 556, 611, 556, 333, 611, 611, 278, 278, 556,
-  278, 889, 611, 611, 611, 611, 389, 556, 333, 611, 556, 778, 556, 556, 500, 389, 280, 389, 584,
-  278, 556,
-]
-
-const dejavu_plain_widths = [
-  318, 401, 460, 838, 636, 950, 780, 275, 390, 390, 500, 838, 318, 361, 318, 337, 636, 636, 636,
-  636, 636, 636, 636, 636, 636, 636, 337, 337, 838, 838, 838, 531, 1000, 684, 686, 698, 770, 632,
-  575, 775, 752, 295, 295, 656, 557, 863, 748, 787, 603, 787, 695, 635, 611, 732, 684, 989, 685,
-  611, 685, 390, 337, 390, 838, 500, 500, 613, 635, 550, 635, 615, 352, 635, 634, 278, 278, 579,
-  278, 974, 634, 612, 635, 635, 411, 521, 392, 634, 592, 818, 592, 592, 525, 636, 337, 636, 838,
-  318, 500,
-]
-
-const dejavu_bold_widths = [
-  348, 456, 521, 838, 696, 1002, 872, 306, 457, 457, 523, 838, 380, 415, 380, 365, 696, 696, 696,
-  696, 696, 696, 696, 696, 696, 696, 400, 400, 838, 838, 838, 580, 1000, 774, 762, 734, 830, 683,
-  683, 821, 837, 372, 372, 775, 637, 995, 837, 850, 733, 850, 770, 720, 682, 812, 774, 1103, 771,
-  724, 725, 457, 365, 457, 838, 500, 500, 675, 716, 593, 716, 678, 435, 716, 712, 343, 343, 665,
-  343, 1042, 712, 687, 716, 716, 493, 595, 478, 712, 652, 924, 645, 652, 582, 712, 365, 712, 838,
-  380, 500,
-]
-
-// These are for U+00C0 to U+017F, in bold. Helvetica's are taken from Liberation Sans.
-const accented_widths = [
-  722, 722, 722, 722, 722, 722, 1000, 722, 667, 667, 667, 667, 278, 278, 278, 278, 722, 722, 778,
-  778, 778, 778, 778, 584, 778, 722, 722, 722, 722, 667, 667, 611, 556, 556, 556, 556, 556, 556,
-  889, 556, 556, 556, 556, 556, 278, 278, 278, 278, 611, 611, 611, 611, 611, 611, 611, 549, 611,
-  611, 611, 611, 611, 556, 611, 556, 722, 556, 722, 556, 722, 556, 722, 556, 722, 556, 722, 556,
-  722, 556, 722, 719, 722, 611, 667, 556, 667, 556, 667, 556, 667, 556, 667, 556, 778, 611, 778,
-  611, 778, 611, 778, 611, 722, 611, 722, 611, 278, 278, 278, 278, 278, 278, 278, 278, 278, 278,
-  785, 556, 556, 278, 722, 556, 556, 611, 278, 611, 278, 611, 385, 611, 479, 611, 278, 722, 611,
-  722, 611, 722, 611, 708, 723, 611, 778, 611, 778, 611, 778, 611, 1000, 944, 722, 389, 722, 389,
-  722, 389, 667, 556, 667, 556, 667, 556, 667, 556, 611, 333, 611, 479, 611, 333, 722, 611, 722,
-  611, 722, 611, 722, 611, 722, 611, 722, 611, 944, 778, 667, 556, 667, 611, 500, 611, 500, 611,
-  500, 278,
-]
-
-const dejavu_accented_widths = [
-  774, 774, 774, 774, 774, 774, 1085, 734, 683, 683, 683, 683, 372, 372, 372, 372, 838, 837, 850,
-  850, 850, 850, 850, 838, 850, 812, 812, 812, 812, 724, 738, 719, 675, 675, 675, 675, 675, 675,
-  1048, 593, 678, 678, 678, 678, 343, 343, 343, 343, 687, 712, 687, 687, 687, 687, 687, 838, 687,
-  712, 712, 712, 712, 652, 716, 652, 774, 675, 774, 675, 774, 675, 734, 593, 734, 593, 734, 593,
-  734, 593, 830, 716, 838, 716, 683, 678, 683, 678, 683, 678, 683, 678, 683, 678, 821, 716, 821,
-  716, 821, 716, 821, 716, 837, 712, 974, 790, 372, 343, 372, 343, 372, 343, 372, 343, 372, 343,
-  744, 686, 372, 343, 775, 665, 665, 637, 343, 637, 343, 637, 479, 637, 557, 642, 371, 837, 712,
-  837, 712, 837, 712, 983, 837, 712, 850, 687, 850, 687, 850, 687, 1167, 1094, 770, 493, 770, 493,
-  770, 493, 720, 595, 720, 595, 720, 595, 720, 595, 682, 478, 682, 478, 682, 478, 812, 712, 812,
-  712, 812, 712, 812, 712, 812, 712, 812, 712, 1103, 924, 724, 652, 724, 725, 582, 725, 582, 725,
-  582, 435,
-]
-
-// These are for the same letters, when they aren't bold.
-const plain_accented_widths = [
-  667, 667, 667, 667, 667, 667, 1000, 722, 667, 667, 667, 667, 278, 278, 278, 278, 722, 722, 778,
-  778, 778, 778, 778, 584, 778, 722, 722, 722, 722, 667, 667, 611, 556, 556, 556, 556, 556, 556,
-  889, 500, 556, 556, 556, 556, 278, 278, 278, 278, 556, 556, 556, 556, 556, 556, 556, 549, 611,
-  556, 556, 556, 556, 500, 556, 500, 667, 556, 667, 556, 667, 556, 722, 500, 722, 500, 722, 500,
-  722, 500, 722, 615, 722, 556, 667, 556, 667, 556, 667, 556, 667, 556, 667, 556, 778, 556, 778,
-  556, 778, 556, 778, 556, 722, 556, 722, 556, 278, 278, 278, 278, 278, 278, 278, 222, 278, 278,
-  735, 444, 500, 222, 667, 500, 500, 556, 222, 556, 222, 556, 292, 556, 334, 556, 222, 722, 556,
-  722, 556, 722, 556, 604, 723, 556, 778, 556, 778, 556, 778, 556, 1000, 944, 722, 333, 722, 333,
-  722, 333, 667, 500, 667, 500, 667, 500, 667, 500, 611, 278, 611, 375, 611, 278, 722, 556, 722,
-  556, 722, 556, 722, 556, 722, 556, 722, 556, 944, 722, 667, 500, 667, 611, 500, 611, 500, 611,
-  500, 222,
-]
-
-const dejavu_plain_accented_widths = [
-  684, 684, 684, 684, 684, 684, 974, 698, 632, 632, 632, 632, 295, 295, 295, 295, 775, 748, 787,
-  787, 787, 787, 787, 838, 787, 732, 732, 732, 732, 611, 605, 630, 613, 613, 613, 613, 613, 613,
-  982, 550, 615, 615, 615, 615, 278, 278, 278, 278, 612, 634, 612, 612, 612, 612, 612, 838, 612,
-  634, 634, 634, 634, 592, 635, 592, 684, 613, 684, 613, 684, 613, 698, 550, 698, 550, 698, 550,
-  698, 550, 770, 635, 775, 635, 632, 615, 632, 615, 632, 615, 632, 615, 632, 615, 775, 635, 775,
-  635, 775, 635, 775, 635, 752, 634, 916, 695, 295, 278, 295, 278, 295, 278, 295, 278, 295, 278,
-  590, 556, 295, 278, 656, 579, 579, 557, 278, 557, 278, 557, 375, 557, 342, 562, 284, 748, 634,
-  748, 634, 748, 634, 813, 748, 634, 787, 612, 787, 612, 787, 612, 1070, 1023, 695, 411, 695, 411,
-  695, 411, 635, 521, 635, 521, 635, 521, 635, 521, 611, 392, 611, 392, 611, 392, 732, 634, 732,
-  634, 732, 634, 732, 634, 732, 634, 732, 634, 989, 818, 611, 592, 611, 685, 525, 685, 525, 685,
-  525, 352,
-]
 
 pub fn area_of(marks: [Mark]) -> Area { around(marks.flat_map(mark => mark.points)) }
 

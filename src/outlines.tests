@@ -1,6 +1,7 @@
 // For tests: follows the outline of an SVG path, as a browser would.
 import math { tau }
 import scan { Scanner }
+import ./geometry { between }
 import ./svg { Pixel, xy }
 
 const curve_steps = 12
@@ -48,10 +49,6 @@ pub fn numbers(edit scanner: Scanner) -> List<F64> {
     sign = if scanner.eat("-") { -1.0 } else { 1.0 }
     found.push(sign * (scanner.eat_while(digits).to_float() else return found))
   }
-}
-
-pub fn between(from: Pixel, to: Pixel, share: F64) -> Pixel {
-  from.plus((to.x - from.x) * share, (to.y - from.y) * share)
 }
 
 fn curve(controls: [Pixel]) -> List<Pixel> {

@@ -1,7 +1,7 @@
 // These tests read the map on the finished card, and hold it to the plan.
 import ./flight { Arc }
+import ./geometry
 import ./marks { Mark, area_of, copies_of, nearest, only }
-import ./outlines
 import ./samples { Sample, dots_of, is_dot, map_area, numbers_in }
 import ./search
 import ./space { at }
@@ -48,7 +48,7 @@ fn Trail.new(loss: Loss, arc: Arc, share: F64) -> Trail {
   pixels = List.filled_by(1001, step => {
     time = share * F64(step) / 1000.0
     over_chord = (4.0 * F64(arc.rise) * time * (1.0 - time)).round().to_int() else panic("finite")
-    outlines.between(
+    geometry.between(
       project(arc.from.plus(0, 0, over_chord)),
       project(arc.to.plus(0, 0, over_chord)),
       time,
@@ -176,7 +176,7 @@ fn expect_young_tree(tree: Tree, year: Int, map: [Mark]) {
   })
 
   for step in 0..=100 {
-    expect others.all(mark => mark.distance(outlines.between(from, to, F64(step) / 100.0)) > 0.9)
+    expect others.all(mark => mark.distance(geometry.between(from, to, F64(step) / 100.0)) > 0.9)
   }
 }
 
@@ -297,7 +297,7 @@ test "wherever a hollow is, the map is refused if a dot touches it, and kept if 
 test "every belonging, lost in any year, is drawn within the square that labels keep off" {
   spot = at(500, 500)
   patch = labels.resting_on(project(spot))
-  square = marks.around([patch.corner(), patch.corner().plus(patch.width, patch.height)])
+  square = geometry.around([patch.corner(), patch.corner().plus(patch.width, patch.height)])
   belonging = each(family.Belonging.all)
   for year in 1992..=2018 {
     loss = Loss { child: 0, belonging, year }

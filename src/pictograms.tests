@@ -1,4 +1,5 @@
-import ./marks { Area, area_of, read_parts }
+import ./geometry { Area }
+import ./marks { area_of, read_parts }
 
 test "each belonging is drawn within 24 pixels of its origin, and so is its halo's outline" {
   belonging = each(Belonging.all)

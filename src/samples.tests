@@ -4,7 +4,8 @@ import ./card
 import ./dice
 import ./family { Belonging, Child, Family, Loss }
 import ./garden { Kind }
-import ./marks { Area, Mark, only }
+import ./geometry { Area }
+import ./marks { Mark, only }
 import ./pictograms { color_of }
 import ./plan { Plan }
 import ./search

@@ -3,6 +3,7 @@ import ./garden
 import ./marks { Mark, nearest, only }
 import ./samples { Sample }
 import ./search
+import ./typefaces
 
 test "the seating plan has each child in their seat, with an arrow along their arcs" {
   set_time_limit(120s)
@@ -78,7 +79,7 @@ test "an arrow on the seating plan doesn't cross the next seat's letter" {
 test "nothing on the seating plan is covered, whichever seat is worn and however it leans" {
   set_time_limit(120s)
   var made = search.plan_for(7)
-  (center, typeface) = (space.at(0, 0), each(marks.Typeface.all))
+  (center, typeface) = (space.at(0, 0), each(typefaces.Typeface.all))
   for seat in plan.seats() {
     for step in -8..=8 {
       bearing = center.bearing(seat.on(center)) + search.widest_lean * F64(step) / 8.0
