@@ -110,21 +110,9 @@ pub fn window(corner: Pixel, width: F64, height: F64, parts: [Html]) -> Html {
 pub type Anchor = start | middle | end
 pub data Font { size: Int, color: Text = ink, is_bold: Bool = false, anchor: Anchor = :start }
 
+// A browser would show several spaces in a row as one, unless it's told to keep them.
 pub fn text(at: Pixel, words: Str, font: Font) -> Html {
-  weight = if font.is_bold { 700 } else { 400 }
-
-  // A browser would show several spaces in a row as one.
-  if words.contains("  ") {
-    return """
-      <text x='{number(at.x)}' y='{number(at.y)}' font-size='{font.size}' font-weight='{weight}'
-       fill='{font.color}' text-anchor='{font.anchor.name}' xml:space='preserve'>{words}</text>
-      """
-  }
-
-  """
-    <text x='{number(at.x)}' y='{number(at.y)}' font-size='{font.size}' font-weight='{weight}'
-     fill='{font.color}' text-anchor='{font.anchor.name}'>{words}</text>
-    """
+  text_tag(at, font, keeps_spaces: words.contains("  "), content: "{words}")
 }
 
 // Sets each line `step` below the last. They're one text, so that a browser finds and copies them
@@ -137,10 +125,17 @@ pub fn lines(at: Pixel, parts: [Text], step: F64, font: Font) -> Html {
     spans.push("<tspan x='{number(at.x)}' y='{number(at.y + step * F64(index))}'>{words}</tspan>")
   }
 
+  text_tag(none, font, keeps_spaces: true, content: Html.join(spans))
+}
+
+// An attribute whose value is none is left out.
+fn text_tag(at: Pixel?, font: Font, keeps_spaces: Bool, content: Html) -> Html {
+  (x, y) = (at.map(pixel => number(pixel.x)), at.map(pixel => number(pixel.y)))
   weight = if font.is_bold { 700 } else { 400 }
+  spaces: Literal? = if keeps_spaces { "preserve" } else { none }
   """
-    <text font-size='{font.size}' font-weight='{weight}'
-     fill='{font.color}' text-anchor='{font.anchor.name}' xml:space='preserve'>{spans}</text>
+    <text x='{x}' y='{y}' font-size='{font.size}' font-weight='{weight}'
+     fill='{font.color}' text-anchor='{font.anchor.name}' xml:space='{spaces}'>{content}</text>
     """
 }
 
