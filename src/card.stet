@@ -37,7 +37,7 @@ pub fn draw(seed: u64, ours: Family? = none) -> Text uses nothing {
 fn header(owners: Family) -> Html {
   service = "Trampoline in service {owners.first_bounce()}–{owners.last_bounce()}"
   large = Font { size: 47, color: white, is_bold: true }
-  room = 1140.0 - lettering.bold_width(title, large.size) - 20.0
+  room = 1140.0 - lettering.width(title, large.size, :bold) - 20.0
   size = lettering.size_to_fit(owners.address, room, 26)
   Html.join([
     svg.path("M1 112V29A28 28 0 0 1 29 1H1171A28 28 0 0 1 1199 29V112Z", flat(navy)),
@@ -59,8 +59,8 @@ fn footer(seed: u64, dedication: Str?) -> Html {
   number = "Card {seed}"
 
   // The gaps allow for kerning, which can add 24 pixels to a line in DejaVu Sans.
-  left = 30.0 + lettering.bold_width(request, 15) + 20.0
-  right = 1170.0 - lettering.plain_width(number, 15) - 20.0
+  left = 30.0 + lettering.width(request, 15, :bold) + 20.0
+  right = 1170.0 - lettering.width(number, 15, :plain) - 20.0
   Html.join([
     svg.text(xy(30.0, 1695.0), request, Font { size: 15, is_bold: true }),
     middle_of_foot(dedication else warning, left, right),
@@ -70,9 +70,9 @@ fn footer(seed: u64, dedication: Str?) -> Html {
 
 // There's always more room to the right of the usual place, so long words move that way.
 fn middle_of_foot(words: Str, left: F64, right: F64) -> Html {
-  lettering.Block { size, lines } = lettering.fit_plain(words, right - left, 15)
+  lettering.Paragraph { size, lines } = lettering.fit_plain(words, right - left, 15)
   var x = 620.0
-  for line in lines { x = max(x, left + lettering.plain_width(line, size) / 2.0) }
+  for line in lines { x = max(x, left + lettering.width(line, size, :plain) / 2.0) }
 
   step = 21.0
   y = 1695.0 - step * F64(lines.size - 1) / 2.0

@@ -4,58 +4,61 @@
 // A name, an address or a dedication is never set smaller than this.
 pub const smallest_size = 12
 
-pub fn plain_width(words: Str, size: Int) -> F64 {
-  F64(size * words.char_list().sum(plain_letter)) / 100.0
+// The bold apostrophe includes the room that a font may add after an f.
+pub table Weight | ascii: [Int] | accented: [Int] | apostrophe: Int {
+  plain          | plain_ascii  | plain_accented  | 32
+  bold           | bold_ascii   | bold_accented   | 45
 }
 
-fn plain_letter(letter: Char) -> Int {
+pub fn width(words: Str, size: Int, weight: Weight) -> F64 {
+  F64(size * words.char_list().sum(letter => letter_width(letter, weight))) / 100.0
+}
+
+fn letter_width(letter: Char, weight: Weight) -> Int {
   match letter {
-    ' '..='~' => plain_ascii[Int(letter) - 0x20]
-    'À'..='ſ' => plain_accented[Int(letter) - 0xc0]
-    '’' => 32
+    ' '..='~' => weight.ascii[Int(letter) - 0x20]
+    'À'..='ſ' => weight.accented[Int(letter) - 0xc0]
+    '’' => weight.apostrophe
     else => panic("a family file with any other character is refused")
   }
 }
 
-pub fn bold_width(words: Str, size: Int) -> F64 {
-  F64(size * words.char_list().sum(bold_letter)) / 100.0
-}
-
-fn bold_letter(letter: Char) -> Int {
-  match letter {
-    ' '..='~' => bold_ascii[Int(letter) - 0x20]
-    'À'..='ſ' => bold_accented[Int(letter) - 0xc0]
-    '’' => 45  // This includes the room that a font may add after an f.
-    else => panic("a family file with any other character is refused")
+// Returns the largest size, up to `largest`, at which the words fit on one line, if there is one.
+fn size_on_one_line(words: Str, weight: Weight, room: F64, largest: Int) -> Int? {
+  claim if result is some(size) {
+    smallest_size <= size <= largest and width(words, size, weight) <= room
   }
+
+  for size in reverse smallest_size..=largest {
+    if width(words, size, weight) <= room { return size }
+  }
+
+  none
 }
 
-// Returns the largest size, up to `largest`, at which bold words fit in this much room.
+// Returns the size for a name or an address, which is bold and stays on one line.
 pub fn size_to_fit(words: Str, room: F64, largest: Int) -> Int {
   claim smallest_size <= result <= largest
 
-  for size in reverse smallest_size..=largest {
-    if bold_width(words, size) <= room { return size }
-  }
-
-  panic("a family file limits the length of names and addresses, so that they fit")
+  size_on_one_line(words, :bold, room, largest)
+    else panic("a family file limits the length of names and addresses, so that they fit")
 }
 
-pub data Block { size: Int, lines: List<Text> }
+pub data Paragraph { size: Int, lines: List<Text> }
 
 // Sets plain words on one line, as large as fits, or else on two lines at the smallest size.
-pub fn fit_plain(words: Str, room: F64, largest: Int) -> Block {
+pub fn fit_plain(words: Str, room: F64, largest: Int) -> Paragraph {
   require largest >= smallest_size
   claim result.lines.join("") == words
   claim smallest_size <= result.size <= largest and 1 <= result.lines.size <= 2
-  claim every line in result.lines { plain_width(line, result.size) <= room }
+  claim every line in result.lines { width(line, result.size, :plain) <= room }
 
-  for size in reverse smallest_size..=largest {
-    if plain_width(words, size) <= room { return Block { size, lines: [words] } }
+  if size_on_one_line(words, :plain, room, largest) is some(size) {
+    return Paragraph { size, lines: [words] }
   }
 
   at = best_break(words, room)
-  Block { size: smallest_size, lines: [words[..at], words[at..]] }
+  Paragraph { size: smallest_size, lines: [words[..at], words[at..]] }
 }
 
 // Returns the byte at which the second line starts. It follows a space if it can, and then makes
@@ -68,7 +71,7 @@ fn best_break(words: Str, room: F64) -> Int {
 }
 
 fn wider_part(words: Str, at: Int) -> F64 {
-  max(plain_width(words[..at], smallest_size), plain_width(words[at..], smallest_size))
+  max(width(words[..at], smallest_size, :plain), width(words[at..], smallest_size, :plain))
 }
 
 const plain_ascii = [

@@ -8,7 +8,7 @@ test "each letter gets the room that it takes in the widest font, and little mor
   for letter in samples.letters() {
     words = "i{letter}i"
     drawn = svg.text(xy(0.0, 0.0), words, Font { size: 100, is_bold })
-    room = if is_bold { bold_width(words, 100) } else { plain_width(words, 100) }
+    room = width(words, 100, if is_bold { :bold } else { :plain })
     spare = Typeface.all.map(typeface => room - only(read_parts([drawn], typeface)).area.width())
     expect spare.all(pixels => pixels > -0.001) and spare.any(pixels => pixels < 16.0)
   }
@@ -28,6 +28,6 @@ test "plain words shrink before they break, and break evenly, after a space if t
     ("W WWWWW", 59.0, 12, "W WW|WWW"),
     ("ŒŒŒŒ", 40.0, 12, "ŒŒ|ŒŒ"),
   )
-  block = fit_plain(words, room, 15)
-  expect block.size == size and block.lines.join("|") == lines
+  paragraph = fit_plain(words, room, 15)
+  expect paragraph.size == size and paragraph.lines.join("|") == lines
 }

@@ -116,8 +116,7 @@ fn landing_of(find: Find) -> Text {
   "{place}, {find.loss.year}"
 }
 
-// A title shares its line with the place, so a long pair is set smaller. Wide letters may need
-// smaller sizes than these.
+// A title shares its line with the place, so a long pair is set smaller.
 table title_size(letters: Int) -> Int {
   0..=36  => 16
   37..=39 => 15
@@ -128,11 +127,15 @@ table title_size(letters: Int) -> Int {
 const title_room = panel_width - 54.0
 
 // The place is two sizes smaller than the title. Returns none if they'd both be too small.
+//
+// The count of letters gives the size, and the width only takes it lower, for the wide letters that
+// a name from a file may have. The count alone would let those run into the place. The width alone
+// would set many titles larger, and so change about half of all cards.
 fn size_on_one_line(find: Find, owners: Family) -> Int? {
   (name, landing) = (name_of(find.loss, owners), landing_of(find))
   largest = title_size(name.char_count() + landing.char_count())
   for size in reverse lettering.smallest_size + 2..=largest {
-    width = lettering.bold_width(name, size) + 6.0 + lettering.plain_width(landing, size - 2)
+    width = lettering.width(name, size, :bold) + 6.0 + lettering.width(landing, size - 2, :plain)
     if width <= title_room { return size }
   }
 

@@ -104,8 +104,8 @@ fn farewell_size(name_size: Int) -> Int { min(15, name_size - 2) }
 fn size_on_one_line(children: [Child]) -> Int? {
   for size in reverse lettering.smallest_size + 2..=18 {
     fits = children.all(person => {
-      year_width = lettering.plain_width(farewell(person), farewell_size(size))
-      74.0 + lettering.bold_width(person.name, size) + 8.0 + year_width <= 318.0
+      year_width = lettering.width(farewell(person), farewell_size(size), :plain)
+      74.0 + lettering.width(person.name, size, :bold) + 8.0 + year_width <= 318.0
     })
 
     if fits { return size }
