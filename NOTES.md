@@ -43,7 +43,8 @@
 
 ### The family
 - An imagined family has two, three or four children. Two have three things to find, and the others
-  have four.
+  have four. Things are lost between the ages of 6 and 15, children move away at 18, and no year is
+  after 2021.
 - No belonging, and no kind of landing place, appears twice on a card.
 - Children are listed eldest first, and twins in the file's order. The order of a file's lines
   changes nothing else.
@@ -55,11 +56,12 @@
 - A place that a file names may be in this yard or next door. The more furniture a file names, the
   less other furniture its garden has. A card needn't have a shed.
 - A shed, greenhouse or ornament that holds no lost thing shows about half of itself or more, or is
-  left out. For these, 44% is about half.
+  left out. For these, 44% is about half. None is left out that would show 60%.
 - Lost things are numbered from left to right, and the tree comes last. They're drawn larger than
   life.
-- The young tree is drawn at the map's scale, with its year, in an inset near today's tree. A line
-  joins the two, unless it would have to cross an arc, a lost thing, a label or an exit.
+- The young tree is at most half as tall as today's. It's drawn at the map's scale, with its year,
+  in an inset near today's tree. A line joins the two, unless it would have to cross an arc, a lost
+  thing, a label or an exit.
 - Hail is easy to see on a card that's 600 pixels wide, and no stone looks like a dot of an arc. The
   streaks behind a striking stone lean, shorten or are left off, to keep clear of the arcs.
 
@@ -67,6 +69,7 @@
 - What went over the tree is named in the last panel, but the card never shows where it landed.
 - With fewer than four things to find, the spare room holds advice, none of it twice. An only
   child's seating plan says that the other seats were for guests.
+- No hollow or arrow covers a word on the seating plan.
 - Long names and addresses are set smaller or on two lines, but never cut short or under 12 pixels.
   Respelling one moves nothing on the map.
 - A dedication is centered on the usual spot in the foot, and moves right if it needs the room. A
