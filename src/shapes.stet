@@ -26,9 +26,9 @@ pub fn Cover.is_over(self, spot: Point) -> Bool {
   }
 }
 
-// A rough shape can be out by a tenth around a hedge, a pond or a roof, and a close one by a few
-// points. Cards depend on both: rough ones choose the furniture that's left out, and close ones
-// choose the maps that are refused. A shape is measured on a grid of `rows` by `rows`.
+// The percentage of a fixture that shows can be out by a dozen points with rough shapes, and by a
+// few with close ones. Cards depend on both: rough ones choose the furniture that's left out, and
+// close ones choose the maps that are refused. A shape is measured on a grid of `rows` by `rows`.
 pub table Precision | rows: Size {
   rough             | 50
   close             | 100
@@ -154,7 +154,8 @@ fn bed(block: Block, height: Int) -> List<Cover> { [:box(Block { ..block, top: h
 fn birdbath(block: Block) -> List<Cover> {
   foot = 2 * fixtures.birdbath_foot_radius - 7
   stem = 2 * fixtures.birdbath_stem_radius - 6
-  (bowl, top, bottom) = (2 * fixtures.birdbath_bowl_radius, block.top, block.top - 6)
+  bowl = 2 * fixtures.birdbath_bowl_radius
+  (top, bottom) = (block.top, block.top - 6)
   [slab(block, foot, foot, top: 1), slab(block, stem, stem, top)]
     + cross(block, length: bowl - 6, breadth: 40, top: top, bottom: bottom)
     + [slab(block, bowl - 26, bowl - 26, top, bottom)]
