@@ -25,3 +25,24 @@ printf '%s\n' 'address: 9  Swift Crescent' 'child: sam, 1992, 2008' 'child: Sam,
 "$PROGRAM" 12 --family family.txt --out cards
 expect_bytes 4103720604 'the twins'
 [ "$(wc -c < cards)" -eq 130201 ]
+
+# The arguments are the seed, the dedication on Ada and José's card, and its checksum and size.
+expect_dedicated() {
+  { cat "$(dirname "$0")/ada_and_jose.txt"; echo "dedication: $2"; } > family.txt
+  "$PROGRAM" "$1" --family family.txt -o cards > printed
+  [ ! -s printed ]
+  expect_bytes "$3" "card $1, dedicated '$2'"
+  [ "$(wc -c < cards)" -eq "$4" ]
+}
+
+welcome='WELCOME HOME, MOM AND GRANDMA. HOW MUCH WE OWE OUR WARM HOME'
+wide=WWWWWWWWWWWWWWWWWWWWWWWWWWW
+
+# These take one line.
+expect_dedicated 7 "$welcome" 150861711 119947
+expect_dedicated 7 'For Mom,  with love.' 3620926128 119925
+
+# These take two.
+expect_dedicated 18446744073709551615 "$welcome" 423303970 126040
+expect_dedicated 7 "${wide}WWWWWW$wide" 2177567998 120020
+expect_dedicated 7 "${wide}W  <$wide&>" 872953469 120026
