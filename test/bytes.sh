@@ -46,3 +46,40 @@ expect_dedicated 7 'For Mom,  with love.' 3620926128 119925
 expect_dedicated 18446744073709551615 "$welcome" 423303970 126040
 expect_dedicated 7 "${wide}WWWWWW$wide" 2177567998 120020
 expect_dedicated 7 "${wide}W  <$wide&>" 872953469 120026
+
+# Prints one of the other arguments, going round them as the first one counts up.
+pick() {
+  shift $(($1 % ($# - 1) + 1))
+  echo "$1"
+}
+
+repeat() { printf "%$2s" '' | sed "s/ /$1/g"; }
+
+# Prints a different family file for each number. It has one to four children, and its words are
+# short or long, narrow or wide, and with or without spaces and markup.
+family_file() {
+  letter=$(pick "$1" i W Œ)
+  middle=$(pick "$1" '' ' ' '  ' ' <&> ' "\"'’")
+  half=$(repeat "$letter" "$(pick "$1" 1 10 18 22 24 26 27)")
+  name=$(repeat "$letter" $(($1 % 11 + 1)))
+
+  echo "address: 9$middle$(repeat "$letter" $(($1 % 23 + 1)))"
+  echo "dedication: $half$middle$half"
+  echo "lost: ${name}0, sock, 2000, tree"
+  for child in $(seq 0 $(($1 / 2 % 4))); do
+    belonging=$(pick $(($1 + child)) sandal retainer 'toy astronaut' glasses recorder 'toy rabbit' \
+      'house key' mitten dinosaur watch walkie-talkie 'rain boot' cap 'toy car' medal)
+    place=$(pick $(($1 / 3 + child)) gutter hedge shed greenhouse pond cabbages tulips birdbath \
+      'rain barrel' doghouse '')
+    echo "child: $name$child, 199$child, 2015"
+    echo "lost: $name$child, $belonging, 200$child${place:+, $place}"
+  done
+}
+
+# A file can call for layouts that no imagined family gets, such as a dedication, a title or a name
+# and its year on two lines. A long card number leaves the dedication less room.
+for number in $(seq 10 69); do
+  family_file "$number" > family.txt
+  "$PROGRAM" "$(pick "$number" "$number" "184467440737095515$number")" --family family.txt
+done > cards
+expect_bytes 1782345287 'families of every size, with words of every width'
