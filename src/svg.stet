@@ -110,9 +110,19 @@ pub fn window(corner: Pixel, width: F64, height: F64, parts: [Html]) -> Html {
 pub type Anchor = start | middle | end
 pub data Font { size: Int, color: Text = ink, is_bold: Bool = false, anchor: Anchor = :start }
 
-// A browser would show several spaces in a row as one, unless it's told to keep them.
+fn Font.weight(self) -> Int {
+  if @is_bold { 700 } else { 400 }
+}
+
+// A browser would show several spaces in a row as one, unless it's told to keep them. An attribute
+// whose value is none is left out.
 pub fn text(at: Pixel, words: Str, font: Font) -> Html {
-  text_tag(at, font, keeps_spaces: words.contains("  "), content: "{words}")
+  (x, y) = (number(at.x), number(at.y))
+  spaces: Literal? = if words.contains("  ") { "preserve" } else { none }
+  """
+    <text x='{x}' y='{y}' font-size='{font.size}' font-weight='{font.weight()}'
+     fill='{font.color}' text-anchor='{font.anchor.name}' xml:space='{spaces}'>{words}</text>
+    """
 }
 
 // Sets each line `step` below the last. They're one text, so that a browser finds and copies them
@@ -125,17 +135,11 @@ pub fn lines(at: Pixel, parts: [Text], step: F64, font: Font) -> Html {
     spans.push("<tspan x='{number(at.x)}' y='{number(at.y + step * F64(index))}'>{words}</tspan>")
   }
 
-  text_tag(none, font, keeps_spaces: true, content: Html.join(spans))
-}
-
-// An attribute whose value is none is left out.
-fn text_tag(at: Pixel?, font: Font, keeps_spaces: Bool, content: Html) -> Html {
-  (x, y) = (at.map(pixel => number(pixel.x)), at.map(pixel => number(pixel.y)))
-  weight = if font.is_bold { 700 } else { 400 }
-  spaces: Literal? = if keeps_spaces { "preserve" } else { none }
+  // This can't be `text`'s tag with none for x and y, since a first attribute that's left out
+  // leaves its space behind.
   """
-    <text x='{x}' y='{y}' font-size='{font.size}' font-weight='{weight}'
-     fill='{font.color}' text-anchor='{font.anchor.name}' xml:space='{spaces}'>{content}</text>
+    <text font-size='{font.size}' font-weight='{font.weight()}'
+     fill='{font.color}' text-anchor='{font.anchor.name}' xml:space='preserve'>{spans}</text>
     """
 }
 
